@@ -1,0 +1,2 @@
+// The command line comes once there are links to print.
+fn main() {}

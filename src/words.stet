@@ -1,0 +1,71 @@
+// The words of a sentence, and how each one is named in the output.
+import unicode
+
+pub type Origin = written | supplied
+
+// A word as it was typed, with its punctuation.
+pub data Typed { origin: Origin, spelling: Text }
+
+// Written and supplied words are counted separately, so a written word's number is its position in
+// the Greek text, whatever has been supplied around it.
+pub type Word {
+  pub readonly origin: Origin,
+  pub readonly number: Size,
+  pub readonly spelling: Text,
+}
+
+pub fn number(typed: [Typed]) -> List<Word> {
+  claim result.size == typed.size
+  claim every at, word in result {
+    word.spelling == typed[at].spelling
+      and word.origin == typed[at].origin
+      and word.number == 1 + typed[..at].count(earlier => earlier.origin == word.origin)
+  }
+
+  var numbered = List<Word>(), written = 0, supplied = 0
+  for at, word in typed {
+    invariant written == typed[..at].count(earlier => earlier.origin == :written)
+    invariant supplied == typed[..at].count(earlier => earlier.origin == :supplied)
+
+    edit count = if word.origin == :written { written } else { supplied }
+    count += 1
+    numbered.push(Word { origin: word.origin, number: count, spelling: word.spelling })
+  }
+
+  numbered
+}
+
+// Returns "3" for the third written word, and "s1" for the first supplied one.
+pub fn Word.id(self) -> Text {
+  match @origin {
+    :written => "{@number}"
+    :supplied => "s{@number}"
+  }
+}
+
+// All output spells a word through this.
+pub fn Word.shown(self) -> Text {
+  claim if @origin == :written { result == @spelling } else { result.starts_with("(supplied") }
+
+  match @origin {
+    :written => @spelling
+    :supplied if @spelling.is_empty() => "(supplied)"
+    :supplied => "(supplied: {@spelling})"
+  }
+}
+
+// Two people's copies of a word have the same key even if they differ in punctuation, in case or in
+// how their keyboards encode an accent. The accents themselves count.
+pub fn Word.key(self) -> Text {
+  var letters = ""
+  for c in @spelling.chars {
+    if not is_punctuation(c) { letters.push_char(c) }
+  }
+
+  unicode.name_key(letters)
+}
+
+// Unicode counts U+02BC as a letter, but Greek editions use it for the apostrophe of elision.
+pub fn is_punctuation(c: Char) -> Bool {
+  unicode.is_punctuation_or_symbol(c) or unicode.is_default_ignorable(c) or c == '\u{2bc}'
+}
