@@ -1,0 +1,72 @@
+fn words_of(text: Str) -> Text {
+  parse(text)[0].words.map(word => "{word.id()}={word.shown()}").join(" ")
+}
+
+fn mistake_in(text: Str) -> Text {
+  _ = parse(text) catch e { return "{e.line}:{e.column}: {e.message}" }
+  "no mistake"
+}
+
+test "labels, tags and nesting are read" {
+  sentence = parse("[S [@a πολλοὺς] [V ἔχει] [NP:object@a φίλους]]")[0]
+  expect sentence.brackets.map(bracket => bracket.label?.text() else "-")
+    == ["S", "-", "V", "NP:object"]
+  expect sentence.brackets.map(bracket => bracket.tag else "-") == ["-", "a", "-", "a"]
+  expect sentence.brackets.map(bracket => bracket.outer) == [none, 0, 0, 0]
+  expect sentence.holders == [1, 2, 3]
+}
+
+test "a file has titles, comments and any line endings" {
+  sentences =
+    parse("\u{feff}# week 1\r\n=  John  11:35\r\n[S ἐδάκρυσεν # aorist ]\r ὁ\u{a0}Ἰησοῦς][S ἀμήν]")
+  expect sentences.map(sentence => sentence.title else "-") == ["John 11:35", "-"]
+  expect sentences.map(sentence => sentence.words.size) == [3, 1]
+  expect parse(" # nothing yet\n").is_empty()
+}
+
+test "a star supplies a word" {
+  expect words_of("[S μακάριοι [V *εἰσίν] οἱ * πτωχοί]")
+    == "1=μακάριοι s1=(supplied: εἰσίν) 2=οἱ s2=(supplied) 3=πτωχοί"
+}
+
+test "punctuation joins a written word, and takes no position" {
+  expect words_of("[S [V λέγει]· « [V ἔρχου] *σύ » .]") == "1=λέγει· 2=«ἔρχου». s1=(supplied: σύ)"
+  expect words_of("[S — ναί ( ]") == "1=—ναί("
+}
+
+test "an editor's brackets and other signs can be escaped" {
+  expect words_of(`[NP \[τοῦ\] \*θεοῦ\\ \#α \=β]`) == `1=[τοῦ] 2=*θεοῦ\ 3=#α 4==β`
+}
+
+test "a mistake is reported where it is" {
+  expect mistake_in("[S\n  [V ἦν") == "2:3: this [ is never closed"
+  expect mistake_in("[S [V ἦν]\n= next\n[S ἦν]") == "1:1: this [ is never closed"
+  expect mistake_in("[S ἦν]]") == "1:7: this ] has no [ to close"
+  expect mistake_in("[S ἦν] λόγος") == "1:8: this stands outside any sentence's brackets"
+  expect mistake_in("= one\n= two\n[S ἦν]") == "2:1: expected a sentence after the title"
+  expect mistake_in("=\n[S ἦν]") == "1:2: expected a title after ="
+  expect mistake_in("[S *ἦν .]") == "1:1: this sentence has no written word"
+  expect mistake_in("[S ἦ\u{1b}ν]") == "1:5: this is a control character"
+  expect mistake_in("= a\u{1b}\n[S ἦν]") == "1:4: this is a control character"
+  expect mistake_in(`[S \ἦν]`).starts_with(`1:4: a \ has to be followed`)
+}
+
+test "nothing can swallow a written word, or pass off a supplied one" {
+  bad_label =
+    each("[ὁ λόγος]", "[ NP ὁ]", "[NPὁ λόγος]", "[NP: ὁ]", "[NP@ ὁ]", "[:x ὁ]", "[@ὁ λόγος]")
+  expect mistake_in(bad_label).starts_with("1:1: expected a label")
+  expect mistake_in("= title [S ἦν]\n[S ἦν]").contains("a title needs a line of its own")
+  expect mistake_in("[S ἦν (*ἐστίν)]").starts_with("1:8: a * has to begin")
+}
+
+test "any word is read back exactly as it was spelled" (before: Text, after: Text) {
+  var spelling = "", typed = ""
+  for c in "{before}ω{after}".chars {
+    if c.is_space() or unicode.category(c) == :control { continue }
+    if c is '[' | ']' | '*' | '#' | '=' | '\\' { typed += "\\" }
+    typed.push_char(c)
+    spelling.push_char(c)
+  }
+
+  expect words_of("[S α [N {typed}] β]") == "1=α 2={spelling} 3=β"
+}
