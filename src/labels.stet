@@ -1,6 +1,9 @@
 // The names that brackets and rules share.
 import unicode
 
+// A word that has no bracket of its own counts as this kind.
+pub const word_kind: Text = "word"
+
 // `NP:subject` has the kind NP and the role subject.
 pub data Label { kind: Text, role: Text? = none }
 
