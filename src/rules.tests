@@ -1,0 +1,53 @@
+import ./choosing { Member, choose }
+
+fn mistake_in(text: Str) -> Text {
+  _ = parse(text) catch e { return "{e.line}: {e.message}" }
+  "no mistake"
+}
+
+// Applies a rule's choices to members such as "Det N:head".
+fn outcome(choices: Str, members: Str) -> choosing.Outcome {
+  seen = members.words().map(label => {
+    (kind, role) = label.cut(':')
+    Member { kinds: [kind], roles: if role is some(name) { [name] } else { [] } }
+  })
+
+  choose(parse("phrase X led by {choices}").by_kind["X"].choices, seen)
+}
+
+test "rules are read, around comments and blank lines" {
+  rules = parse(
+    "# mine\r\n\r\nclause S led by V,last Ptc , :predicate  # verbs\nphrase NP led by first N:head"
+  )
+  expect rules.by_kind.map((kind, rule) => {
+    choices = rule.choices.map(choice => choice.text()).join("|")
+    "{rule.line} {rule.form.name} {kind} {choices}"
+  }) == ["3 clause S V|last Ptc|:predicate", "4 phrase NP first N:head"]
+}
+
+test "a bad rule is reported with its line" {
+  expect mistake_in("\nNP led by N").starts_with("2: a rule begins with phrase")
+  expect mistake_in("phrase NP N") == "1: expected: phrase KIND led by CHOICE, …"
+  expect mistake_in("phrase NP:x led by N") == "1: NP:x can't be a kind of phrase"
+  expect mistake_in("phrase NP led by {each("", "N,", "N Adj")}").starts_with("1: expected choices")
+  expect mistake_in("phrase NP led by {each(":", "N:", "λόγος")}").starts_with("1: expected KIND")
+  expect mistake_in("phrase S led by N\nclause S led by V") == "2: S already has a rule, on line 1"
+}
+
+test "the earliest choice that matches decides" {
+  expect outcome("N, Adj", "Det Adj N") == :leader(2)
+  expect outcome("N, Adj", "Det Adj") == :leader(1)
+  expect outcome("N, Adj", "Det P") == :no_match
+}
+
+test "two matches are a tie, unless the choice says which" {
+  expect outcome("V, N, Det", "Det N N") == :tie(1)
+  expect outcome("first N", "Det N N") == :leader(1)
+  expect outcome("last N", "N N Det") == :leader(1)
+}
+
+test "a pattern can ask for a kind, a role or both" {
+  expect outcome("N", "Det N:x") == :leader(1)
+  expect outcome(":head", "N Adj:head") == :leader(1)
+  expect outcome("N:head", "N Adj:head N:head") == :leader(2)
+}
