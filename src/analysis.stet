@@ -1,0 +1,116 @@
+// Applies the teacher's rules to a sentence.
+import ./choosing { Member, Outcome }
+import ./labels { Label }
+import ./notation { Sentence }
+import ./phrases { Node, Problem }
+import ./rules { Rules }
+import ./tree { Shape, Tree }
+import ./words { Word }
+
+// What a word does in its sentence.
+pub data Function {
+  label: Label,  // of the largest phrase that the word leads
+}
+
+pub type Analysis {
+  pub readonly words: List<Word>,
+  pub readonly tree: Tree,
+  pub readonly functions: List<Function>,
+}
+  claim @tree.heads.size == @words.size and @functions.size == @words.size
+
+// Fails with a phrases.Refusal that has every phrase for which the rules can't choose.
+pub fn analyze(sentence: Sentence, rules: Rules) -> Analysis {
+  claim if succeeds { result.words == sentence.words }
+
+  word_count = sentence.words.size
+  nodes = phrases.join(sentence)
+  seen = nodes.map(node => as_member(node))
+  leads = find_leads(sentence.words, nodes, seen, rules)
+  parents = nodes.filter_map(node => node.parent)
+  linked = tree.link(Shape { word_count, parents, leads })
+  functions = List.filled_by(word_count, word => Function { label: nodes[linked.tops[word]].label })
+  Analysis { words: sentence.words, tree: linked, functions }
+}
+
+fn as_member(node: Node) -> Member {
+  Member {
+    kinds: [node.label.kind],
+    roles: if node.label.role is some(role) { [role] } else { [] },
+  }
+}
+
+// Returns the leading member of each node.
+fn find_leads(words: [Word], nodes: [Node], seen: [Member], rules: Rules) -> List<Size> {
+  // It's refused just when some phrase has no leader, and no leader is ever guessed.
+  claim succeeds == every at in words.size..nodes.size {
+    decide(nodes[at], words.size, seen, rules) is :leader(_)
+  }
+
+  claim if succeeds {
+    every at in words.size..nodes.size {
+      decide(nodes[at], words.size, seen, rules) is :leader(chosen)
+        and result[at] == nodes[at].members[chosen]
+    }
+  }
+
+  var leads = List<Size>.filled_by(nodes.size, at => at), problems = List<Problem>()
+  for at in words.size..nodes.size {
+    node = nodes[at]
+    match decide(node, words.size, seen, rules) {
+      :leader(chosen) => leads[at] = node.members[chosen]
+      :tie(choice) => problems.push(report(words, nodes, at, explain_tie(node, rules, choice)))
+      :no_match => problems.push(report(words, nodes, at, explain_no_match(node, rules)))
+    }
+  }
+
+  phrases.refuse_if_any(problems)
+  leads
+}
+
+// A bracket around one word needs no rule. One around a single phrase still has to satisfy its rule
+// if it has one, so that a clause with a subject and no verb is reported.
+fn decide(node: Node, word_count: Size, seen: [Member], rules: Rules) -> Outcome {
+  if node.members is [only] and only < word_count { return :leader(0) }
+
+  match rules.by_kind.get(node.label.kind) {
+    some(rule) => choosing.choose(rule.choices, node.members.map(member => seen[member]))
+    none => if node.members.size == 1 { :leader(0) } else { :no_match }
+  }
+}
+
+fn explain_tie(node: Node, rules: Rules, choice: Size) -> Text {
+  rule = rules.by_kind[node.label.kind]
+  "more than one member matches {rule.choices[choice].text()} (rules, line {rule.line})"
+}
+
+fn explain_no_match(node: Node, rules: Rules) -> Text {
+  rule = rules.by_kind.get(node.label.kind) else return "there's no rule for {node.label.kind}"
+  wanted = rule.choices.map(choice => choice.text()).join(", ")
+  hint = if rule.form == :clause { ". If a verb is implied, write it with a *" } else { "" }
+  "no member matches {wanted} (rules, line {rule.line}){hint}"
+}
+
+fn report(words: [Word], nodes: [Node], at: Size, reason: Str) -> Problem {
+  node = nodes[at]
+  members = node.members.map(member => sketch(words, nodes, member)).join(" ")
+  Problem {
+    offset: node.offset,
+    message: "no leading word for [{node.label.text()} {members}]: {reason}",
+  }
+}
+
+// Shows a member by its label and its outermost words.
+fn sketch(words: [Word], nodes: [Node], at: Size) -> Text {
+  node = nodes[at]
+  first = words[node.first].shown()
+  if at < words.size { return first }
+
+  rest = match node.last - node.first {
+    0 => ""
+    1 => " {words[node.last].shown()}"
+    else => " … {words[node.last].shown()}"
+  }
+
+  "[{node.label.text()} {first}{rest}]"
+}

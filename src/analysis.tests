@@ -1,0 +1,49 @@
+import ./samples { analyzed, sample_rules }
+
+// Writes each word with its head's id, or else the problems.
+fn links_of(text: Str, rules_text: Str = sample_rules) -> Text {
+  found = analyzed(text, rules_text) catch phrases.Refusal(refusal) {
+    return refusal.problems.map(problem => problem.message).join("\n")
+  }
+
+  List
+    .filled_by(found.words.size, at => {
+      head = if found.tree.heads[at] is some(word) { found.words[word].id() } else { "root" }
+      "{found.words[at].shown()}>{head}"
+    })
+    .join(" ")
+}
+
+test "each word depends on its phrase's leading word" {
+  text = "[S [PP [P Ἐν] [N ἀρχῇ]] [V ἦν] [NP ὁ λόγος]]"
+  expect links_of(text) == "Ἐν>3 ἀρχῇ>1 ἦν>root ὁ>5 λόγος>3"
+  expect links_of(text, "clause S led by V\nphrase PP led by N\nphrase NP led by first word")
+    == "Ἐν>2 ἀρχῇ>3 ἦν>root ὁ>3 λόγος>4"
+}
+
+test "an interrupted phrase's links cross the words between" {
+  expect links_of("[S [NP@a ὁ] δὲ [@a [N Ἰησοῦς]] [V εἶπεν]]") == "ὁ>3 δὲ>4 Ἰησοῦς>4 εἶπεν>root"
+}
+
+test "an implied verb leads its clause" {
+  expect links_of("[S μακάριοι [V *εἰσίν] [NP οἱ πτωχοί]]")
+    == "μακάριοι>s1 (supplied: εἰσίν)>root οἱ>3 πτωχοί>s1"
+}
+
+test "a bracket needs no rule if it has only one member" {
+  expect links_of("[X [Y [S ἀμήν]]]") == "ἀμήν>root"
+}
+
+test "a clause with no verb is reported, even if it has one member" {
+  expect links_of("[S [NP ὁ [N λόγος] σου]]")
+    == "no leading word for [S [NP ὁ … σου]]: no member matches V, VP (rules, line 1). "
+      + "If a verb is implied, write it with a *"
+}
+
+test "every phrase that the rules can't decide is reported, in order" {
+  expect links_of("[S [V ἦν] [X α [PP β [NP γ δ]]] [NP [N Ἰησοῦς] [N Χριστός]]]").lines() == [
+    "no leading word for [X α [PP β … δ]]: there's no rule for X",
+    "no leading word for [PP β [NP γ δ]]: no member matches P (rules, line 4)",
+    "no leading word for [NP [N Ἰησοῦς] [N Χριστός]]: more than one member matches N (rules, line 3)",
+  ]
+}
