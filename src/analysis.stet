@@ -12,6 +12,8 @@ pub data Function {
   label: Label,  // of the largest phrase that the word leads
 }
 
+pub fn Function.text(self) -> Text { @label.role else "" }
+
 pub type Analysis {
   pub readonly words: List<Word>,
   pub readonly tree: Tree,

@@ -1,2 +1,65 @@
-// The command line comes once there are links to print.
-fn main() {}
+// The command line. This is the only module that reads or prints.
+import cli
+import io
+import system
+import ./document { Document }
+import ./links
+import ./rules { Rules }
+
+// Turns bracketed analyses of Greek sentences into word-to-word links and clause outlines.
+type Command =
+  | links(file: cli.FileOrDash, Options)  // print the word that each word depends on
+
+data Options {
+  rules: cli.File,  // the rules that say which word leads each kind of phrase
+}
+
+Command is cli.Cli
+Options is cli.Cli { rules as "-r --rules RULES" }
+
+type BadInput { message: Text }
+
+data Output { text: Text, reports: List<Text> }
+
+fn read_text(name: Str, path: Path?) -> Text {
+  contents = io.reader_or_stdin(path).read_all() catch e {
+    fail BadInput { message: "phrases: {e}" }
+  }
+
+  contents.into_text() else fail BadInput { message: "{name}: this isn't UTF-8 text" }
+}
+
+fn read_rules(file: cli.File) -> Rules {
+  text = read_text(file.text(), file.path())
+  rules.parse(text) catch e {
+    fail BadInput { message: "{file.text()}:{e.line}: {e.message}" }
+  }
+}
+
+fn read_document(file: cli.FileOrDash, head_rules: Rules) -> Document {
+  text = read_text(file.text(), file.path())
+  document.read(file.text(), text, head_rules) catch e {
+    fail BadInput { message: "{file.text()}:{e.line}:{e.column}: {e.message}" }
+  }
+}
+
+fn run(command: Command) -> Output {
+  match command {
+    :links(file, options) => {
+      analyzed = read_document(file, read_rules(options.rules))
+      Output { text: analyzed.text(found => links.text(found)), reports: analyzed.reports }
+    }
+  }
+}
+
+fn main() -> u8 {
+  command = cli.read<Command>("phrases") catch e { return cli.report(e) }
+  output = run(command) catch e { return io.report(2, system.unquoted_line(e.message)) }
+  io.with_stdout(add => add(output.text)) catch e {
+    return io.report(3, "phrases: the output is incomplete: {e}")
+  }
+
+  for report in output.reports { io.print_error(report) }
+
+  if output.reports.is_empty() { 0 } else { 1 }
+}

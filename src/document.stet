@@ -1,0 +1,48 @@
+// A whole file of sentences, each either analyzed or reported.
+import scan
+import ./analysis { Analysis }
+import ./notation
+import ./rules { Rules }
+
+pub data Entry {
+  title: Text?,
+  number: Size,         // its place in the file, from 1
+  analysis: Analysis?,  // none if it was reported
+}
+
+pub data Document { entries: List<Entry>, reports: List<Text> }
+
+pub fn Entry.heading(self) -> Text { @title else "Sentence {@number}" }
+
+// Fails with a scan.ParseError if the brackets themselves can't be read.
+pub fn read(file_name: Str, text: Str, rules: Rules) -> Document {
+  lines = scan.LineIndex.new(text)
+  var entries = List<Entry>(), reports = List<Text>()
+  for at, sentence in notation.parse(text) {
+    var entry = Entry { title: sentence.title, number: at + 1, analysis: none }
+    entry.analysis = some(analysis.analyze(sentence, rules)) catch refusal {
+      for problem in refusal.problems {
+        place = lines.position(problem.offset)
+        reports.push(
+          "{file_name}:{place.line}:{place.column}: {entry.heading()}: {problem.message}"
+        )
+      }
+
+      none
+    }
+
+    entries.push(entry)
+  }
+
+  Document { entries, reports }
+}
+
+// Writes each sentence under its heading, with a blank line between sentences.
+pub fn Document.text(self, body: fn(Analysis) -> Text) -> Text {
+  @entries
+    .map(entry => {
+      lines = if entry.analysis is some(found) { body(found) } else { "  (not analyzed)\n" }
+      "{entry.heading()}\n{lines}"
+    })
+    .join("\n")
+}

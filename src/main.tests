@@ -1,0 +1,59 @@
+// These tests run the real main on a simulated machine.
+import server/scenarios { CommandResult, run_command, write_file }
+import ./samples { sample_rules }
+
+const verses: Text = """
+  = John 11:35
+  [S [V ἐδάκρυσεν] [NP:subject ὁ [N Ἰησοῦς]].]
+
+  [S [NP:predicate@a πιστὸς] [V *ἐστίν] [NP:subject ὁ [N θεός]] [@a [N μάρτυς]]]
+  """
+
+fn with_tool(scene: fn()) {
+  scenarios.run(main, autostart: false, files: [("rules", sample_rules), ("verses", verses)], scene)
+}
+
+fn refused(message: Str) -> CommandResult { CommandResult { exit_code: 2, stderr: "{message}\n" } }
+
+test "links prints a row for each word" with scenarios {
+  stdout = """
+    John 11:35
+      1  ἐδάκρυσεν  root
+      2  ὁ          → 3 Ἰησοῦς.
+      3  Ἰησοῦς.    → 1 ἐδάκρυσεν  subject
+
+    Sentence 2
+      1   πιστὸς             → 4 μάρτυς
+      s1  (supplied: ἐστίν)  root
+      2   ὁ                  → 3 θεός
+      3   θεός               → s1 (supplied: ἐστίν)  subject
+      4   μάρτυς             → s1 (supplied: ἐστίν)  predicate
+
+    """
+  with_tool(() => {
+    expect run_command("links -r rules verses") == CommandResult { stdout }
+    expect run_command("links --rules rules -", input: verses) == CommandResult { stdout }
+  })
+}
+
+test "a reported sentence doesn't stop the others" with scenarios {
+  with_tool(() => {
+    expect run_command("links -r rules -", input: "= One\n[S [V ἦν] [X α β]]\n[S ἀμήν]")
+      == CommandResult {
+        exit_code: 1,
+        stdout: "One\n  (not analyzed)\n\nSentence 2\n  1  ἀμήν  root\n",
+        stderr: "-:2:11: One: no leading word for [X α β]: there's no rule for X\n",
+      }
+  })
+}
+
+test "input that can't be read exits with 2" with scenarios {
+  with_tool(() => {
+    write_file("bad", "\n[S ἦν")
+    expect run_command("links -r rules bad") == refused("bad:2:1: this [ is never closed")
+    expect run_command("links -r bad verses").stderr.starts_with("bad:2: a rule begins with")
+    expect run_command("links -r rules x") == refused("phrases: \"x\": no such file or folder")
+    expect run_command("links -r rules -", input: [0xe1]) == refused("-: this isn't UTF-8 text")
+    expect run_command("links verses").exit_code == 2
+  })
+}
