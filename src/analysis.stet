@@ -1,5 +1,6 @@
 // Applies the teacher's rules to a sentence.
 import ./choosing { Member, Outcome }
+import ./coordination { Part }
 import ./labels { Label }
 import ./notation { Sentence }
 import ./phrases { Node, Problem }
@@ -10,9 +11,16 @@ import ./words { Word }
 // What a word does in its sentence.
 pub data Function {
   label: Label,  // of the largest phrase that the word leads
+  part: Part,    // that phrase's, in the one around it
 }
 
-pub fn Function.text(self) -> Text { @label.role else "" }
+pub fn Function.text(self) -> Text {
+  match (@part, @label.role) {
+    (:member, role) => role else ""
+    (part, none) => part.name
+    (part, some(role)) => "{part.name}:{role}"
+  }
+}
 
 pub type Analysis {
   pub readonly words: List<Word>,
@@ -27,11 +35,17 @@ pub fn analyze(sentence: Sentence, rules: Rules) -> Analysis {
 
   word_count = sentence.words.size
   nodes = phrases.join(sentence)
-  seen = nodes.map(node => as_member(node))
+  var seen = nodes.map(node => as_member(node))
+  parts = coordination.find_parts(nodes, rules, edit seen)
   leads = find_leads(sentence.words, nodes, seen, rules)
   parents = nodes.filter_map(node => node.parent)
-  linked = tree.link(Shape { word_count, parents, leads })
-  functions = List.filled_by(word_count, word => Function { label: nodes[linked.tops[word]].label })
+  hosts = coordination.find_hosts(nodes, parts)
+  linked = tree.link(Shape { word_count, parents, hosts, leads })
+  functions = List.filled_by(word_count, word => {
+    top = linked.tops[word]
+    Function { label: nodes[top].label, part: parts[top] }
+  })
+
   Analysis { words: sentence.words, tree: linked, functions }
 }
 

@@ -47,3 +47,36 @@ test "every phrase that the rules can't decide is reported, in order" {
     "no leading word for [NP [N Ἰησοῦς] [N Χριστός]]: more than one member matches N (rules, line 3)",
   ]
 }
+
+test "her rule says what leads a coordination" {
+  text = "[Coord [N Πέτρος] καὶ [N Ἰάκωβος] καὶ [N Ἰωάννης]]"
+  rule = "coordination Coord joined by word led by"
+  expect links_of(text, "{rule} first conjunct") == "Πέτρος>root καὶ>3 Ἰάκωβος>1 καὶ>5 Ἰωάννης>1"
+  expect links_of(text, "{rule} last conjunct") == "Πέτρος>5 καὶ>3 Ἰάκωβος>5 καὶ>5 Ἰωάννης>root"
+  expect links_of(text, "{rule} last conjunction") == "Πέτρος>4 καὶ>3 Ἰάκωβος>4 καὶ>root Ἰωάννης>4"
+  expect links_of(text, "{rule} conjunct").contains("more than one member matches conjunct")
+  expect analyzed(text).functions.map(function => function.text())
+    == ["", "conjunction", "conjunct", "conjunction", "conjunct"]
+}
+
+test "a conjunction goes with the conjunct that has the next word, or else the last" {
+  expect links_of("[Coord καὶ [N α] καὶ [N β]]") == "καὶ>2 α>root καὶ>4 β>2"
+  expect links_of("[Coord [N α] [N β] τε]") == "α>root β>1 τε>2"
+  expect links_of("[Coord [N α] [NP@a ὁ] δὲ [@a β] [N γ]]") == "α>root ὁ>4 δὲ>4 β>1 γ>1"
+  expect links_of("[Coord [NP@a [N α]] καὶ [N β] [@a σου]]") == "α>root καὶ>3 β>1 σου>1"
+  expect links_of("[S [Coord@a [N α] καὶ] [V ἦν] [@a [N β]]]") == "α>3 καὶ>4 ἦν>root β>1"
+}
+
+test "coordinated verbs can lead a clause, however they're nested" {
+  expect links_of("[S σύ [Coord [Coord [V α] καὶ [V β]] ἢ [V γ]]]")
+    == "σύ>2 α>root καὶ>4 β>2 ἢ>6 γ>2"
+}
+
+test "a gapped verb is supplied in its own conjunct" {
+  expect links_of("[Coord [S ἐγὼ [V ἐφύτευσα]] καὶ [S σύ [V *]]]")
+    == "ἐγὼ>2 ἐφύτευσα>root καὶ>s1 σύ>s1 (supplied)>2"
+}
+
+test "a coordination with no conjunct is reported" {
+  expect links_of("[Coord Πέτρος καὶ Ἰωάννης]").contains("no member matches first conjunct")
+}

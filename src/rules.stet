@@ -3,8 +3,19 @@ import unicode
 import ./choosing { Choice, Pattern, Pick }
 import ./labels { is_name }
 
-pub type Form = phrase | clause
-pub data Rule { form: Form, choices: List<Choice>, line: Int }
+pub table Form | pattern: Str {
+  phrase       | "KIND led by CHOICE, …"
+  clause       | "KIND led by CHOICE, …"
+  coordination | "KIND joined by KIND, … led by CHOICE, …"
+}
+
+pub data Rule {
+  form: Form,
+  choices: List<Choice>,
+  joiners: List<Pattern>,  // the members that are a coordination's conjunctions
+  line: Int,
+}
+
 pub data Rules { by_kind: Map<Text, Rule> }
 pub data BadRule { line: Int, message: Text }
 
@@ -28,17 +39,23 @@ pub fn parse(text: Str) -> Rules {
 
 fn parse_rule(parts: [Str], line: Int) -> (Text, Rule) {
   form = Form.from_name(parts[0])
-    else fail BadRule { line, message: "a rule begins with phrase or clause" }
-  [_, kind, "led", "by", ..] = parts
-    else fail BadRule { line, message: "expected: {form.name} KIND led by CHOICE, …" }
+    else fail BadRule { line, message: "a rule begins with phrase, clause or coordination" }
+  malformed = BadRule { line, message: "expected: {form.name} {form.pattern}" }
+  (opening, some(leaders)) = "{parts.join(" ")} ".cut_text(" led by ") else fail malformed
+  (naming, joining) = opening.cut_text(" joined by ")
+  [_, kind] = unicode.words(naming) else fail malformed
+  if (joining is not none) != (form == :coordination) { fail malformed }
   if not is_name(kind) {
     fail BadRule { line, message: "{kind} can't be a kind of phrase" }
   }
 
-  var choices = List<Choice>()
-  for item in parts[4..].join(" ").split(',') { choices.push(parse_choice(item, line)) }
+  var choices = List<Choice>(), joiners = List<Pattern>()
+  for item in leaders.split(',') { choices.push(parse_choice(item, line)) }
+  if joining is some(items) {
+    for item in items.split(',') { joiners.push(parse_pattern(item.trim(), line)) }
+  }
 
-  (kind, Rule { form, choices, line })
+  (kind, Rule { form, choices, joiners, line })
 }
 
 fn parse_choice(text: Str, line: Int) -> Choice {

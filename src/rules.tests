@@ -28,6 +28,10 @@ test "rules are read, around comments and blank lines" {
 test "a bad rule is reported with its line" {
   expect mistake_in("\nNP led by N").starts_with("2: a rule begins with phrase")
   expect mistake_in("phrase NP N") == "1: expected: phrase KIND led by CHOICE, …"
+  expect mistake_in("phrase NP joined by C led by N") == "1: expected: phrase KIND led by CHOICE, …"
+  expect mistake_in("coordination C led by N")
+    .starts_with("1: expected: coordination KIND joined by")
+  expect mistake_in("coordination C joined by A B led by N").starts_with("1: expected KIND")
   expect mistake_in("phrase NP:x led by N") == "1: NP:x can't be a kind of phrase"
   expect mistake_in("phrase NP led by {each("", "N,", "N Adj")}").starts_with("1: expected choices")
   expect mistake_in("phrase NP led by {each(":", "N:", "λόγος")}").starts_with("1: expected KIND")

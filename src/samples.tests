@@ -8,6 +8,7 @@ pub const sample_rules: Text = """
   phrase VP led by V
   phrase NP led by N, NP, S, last word
   phrase PP led by P
+  coordination Coord joined by Conj, word led by first conjunct
   """
 
 pub fn analyzed(text: Str, rules_text: Str = sample_rules) -> Analysis {

@@ -4,6 +4,7 @@
 pub data Shape {
   word_count: Size,
   parents: List<Size>,  // for each node but the last, which is the whole sentence
+  hosts: List<Size>,    // what each of those hangs on: its parent, or a sibling that hangs on that
   leads: List<Size>,    // for each node, the member that leads it. A word leads itself.
 }
 
@@ -11,6 +12,13 @@ fn Shape.is_nested(self) -> Bool {
   0 < @word_count <= @leads.size
     and @parents.size == @leads.size - 1
     and (every node, parent in @parents { node < parent < @leads.size and parent >= @word_count })
+    and @hosts.size == @parents.size
+    and (every node, host in @hosts {
+      host == @parents[node]
+        or (host < @hosts.size
+          and @hosts[host] == @parents[host]
+          and @parents[host] == @parents[node])
+    })
     and (every word in 0..@word_count { @leads[word] == word })
     and every phrase in @word_count..@leads.size {
       @leads[phrase] < phrase and @parents[@leads[phrase]] == phrase
@@ -42,26 +50,30 @@ pub fn link(shape: Shape) -> Tree {
   claim result.heads.size == shape.word_count
   claim result.root == leader_of(shape.leads, shape.parents.size)
 
-  // A phrase's other members depend on the word that leads it.
+  // A member that doesn't lead its phrase depends on the word that leads its host.
   claim every node, parent in shape.parents {
     if shape.leads[parent] != node {
       result.heads[leader_of(shape.leads, node)] is some(head)
-        and head == leader_of(shape.leads, parent)
+        and head == leader_of(shape.leads, shape.hosts[node])
     }
   }
 
   tops = find_tops(shape)
   leaders = find_leaders(shape, tops)
   whole = shape.parents.size
-  heads = List<Size?>.filled_by(shape.word_count, word => if tops[word] == whole {
-    none
-  } else {
-    leaders[shape.parents[tops[word]]]
-  })
+  heads = List<Size?>.filled_by(
+    shape.word_count,
+    word => shape.hosts.get(tops[word]).map(host => leaders[host]),
+  )
 
-  ranks = List<Size>.filled_by(shape.word_count, word => whole - tops[word])
-  own_tops = copy tops[..shape.word_count]
-  Tree { root: leaders[whole], heads, ranks, tops: own_tops, leaders }
+  ranks = List<Size>.filled_by(shape.word_count, word => rank(shape, tops[word]))
+  Tree { root: leaders[whole], heads, ranks, tops: copy tops[..shape.word_count], leaders }
+}
+
+// A node ranks above every node in a larger phrase, and above a sibling that it hangs on.
+fn rank(shape: Shape, node: Size) -> Size {
+  parent = shape.parents.get(node) else return 0
+  2 * (shape.parents.size - parent) + if shape.hosts[node] == parent { 1 } else { 2 }
 }
 
 spec fn is_top(shape: Shape, node: Int) -> Bool {
@@ -139,11 +151,29 @@ spec fn follow(heads: [Size?], word: Int, steps: Int) -> Int {
 
 test "each word depends on the leader of the smallest phrase that it doesn't lead" {
   // [S ἐδάκρυσεν [NP ὁ Ἰησοῦς]]
-  tree = link(Shape { word_count: 3, parents: [4, 3, 3, 4], leads: [0, 1, 2, 2, 0] })
+  tree = link(Shape {
+    word_count: 3,
+    parents: [4, 3, 3, 4],
+    hosts: [4, 3, 3, 4],
+    leads: [0, 1, 2, 2, 0],
+  })
+
   expect tree.root == 0 and tree.heads == [none, 2, 0] and tree.tops == [4, 1, 3]
 }
 
 test "a shape with a loop or a leader from outside isn't nested" {
-  expect not Shape { word_count: 1, parents: [1, 1], leads: [0, 0, 1] }.is_nested()
-  expect not Shape { word_count: 2, parents: [2, 3, 3], leads: [0, 1, 1, 2] }.is_nested()
+  expect not Shape { word_count: 1, parents: [1, 1], hosts: [1, 1], leads: [0, 0, 1] }.is_nested()
+  expect not Shape {
+    word_count: 2,
+    parents: [2, 3, 3],
+    hosts: [2, 3, 3],
+    leads: [0, 1, 1, 2],
+  }.is_nested()
+
+  expect not Shape {
+    word_count: 3,
+    parents: [3, 3, 3],
+    hosts: [3, 2, 1],
+    leads: [0, 1, 2, 0],
+  }.is_nested()
 }
