@@ -12,6 +12,7 @@ import ./words { Word }
 pub data Function {
   label: Label,  // of the largest phrase that the word leads
   part: Part,    // that phrase's, in the one around it
+  leads_clause: Bool = false,
 }
 
 pub fn Function.text(self) -> Text {
@@ -41,10 +42,16 @@ pub fn analyze(sentence: Sentence, rules: Rules) -> Analysis {
   parents = nodes.filter_map(node => node.parent)
   hosts = coordination.find_hosts(nodes, parts)
   linked = tree.link(Shape { word_count, parents, hosts, leads })
-  functions = List.filled_by(word_count, word => {
+  var functions = List.filled_by(word_count, word => {
     top = linked.tops[word]
     Function { label: nodes[top].label, part: parts[top] }
   })
+
+  for at in word_count..nodes.size {
+    if rules.by_kind.get(nodes[at].label.kind) is some(rule) and rule.form == :clause {
+      functions[linked.leaders[at]].leads_clause = true
+    }
+  }
 
   Analysis { words: sentence.words, tree: linked, functions }
 }

@@ -4,18 +4,26 @@ import io
 import system
 import ./document { Document }
 import ./links
+import ./outline
 import ./rules { Rules }
 
 // Turns bracketed analyses of Greek sentences into word-to-word links and clause outlines.
 type Command =
-  | links(file: cli.FileOrDash, Options)  // print the word that each word depends on
+  | links(file: cli.FileOrDash, Options)           // print the word that each word depends on
+  | outline(file: cli.FileOrDash, OutlineOptions)  // print each sentence with its clauses indented
 
 data Options {
   rules: cli.File,  // the rules that say which word leads each kind of phrase
 }
 
+data OutlineOptions {
+  rules: cli.File,  // the rules that say which word leads each kind of phrase
+  phrases: Bool,    // give each phrase of a clause its own line
+}
+
 Command is cli.Cli
 Options is cli.Cli { rules as "-r --rules RULES" }
+OutlineOptions is cli.Cli { rules as "-r --rules RULES", phrases as "-p --phrases" }
 
 type BadInput { message: Text }
 
@@ -48,6 +56,14 @@ fn run(command: Command) -> Output {
     :links(file, options) => {
       analyzed = read_document(file, read_rules(options.rules))
       Output { text: analyzed.text(found => links.text(found)), reports: analyzed.reports }
+    }
+    :outline(file, options) => {
+      analyzed = read_document(file, read_rules(options.rules))
+      detail: outline.Detail = if options.phrases { :phrases } else { :clauses }
+      Output {
+        text: analyzed.text(found => outline.text(found, detail)),
+        reports: analyzed.reports,
+      }
     }
   }
 }

@@ -36,6 +36,18 @@ test "links prints a row for each word" with scenarios {
   })
 }
 
+test "outline prints clauses, or their phrases" with scenarios {
+  with_tool(() => {
+    expect run_command("outline -r rules verses") == CommandResult {
+      stdout: "John 11:35\n  1-3  main  ἐδάκρυσεν ὁ Ἰησοῦς.\n\n"
+        + "Sentence 2\n  1-4 s1  main  πιστὸς (supplied: ἐστίν) ὁ θεός μάρτυς\n",
+    }
+
+    expect run_command("outline -r rules --phrases verses").stdout
+      .starts_with("John 11:35\n  1    main         ἐδάκρυσεν\n  2-3  subject → 1      ὁ Ἰησοῦς.\n")
+  })
+}
+
 test "a reported sentence doesn't stop the others" with scenarios {
   with_tool(() => {
     expect run_command("links -r rules -", input: "= One\n[S [V ἦν] [X α β]]\n[S ἀμήν]")

@@ -45,6 +45,13 @@ pub type Tree {
     if head is some(next) { next < @heads.size and @ranks[next] < @ranks[word] }
   }
 
+// Lists the words so that each comes after the word that it depends on.
+pub fn Tree.heads_first(self) -> List<Size> {
+  var order = List<Size>.filled_by(@heads.size, word => word)
+  order.sort_by_int(word => @ranks[word])
+  order
+}
+
 pub fn link(shape: Shape) -> Tree {
   require shape.is_nested()
   claim result.heads.size == shape.word_count

@@ -1,0 +1,133 @@
+// The indented outline. It never reorders the text: a clause that's interrupted ends its line with
+// an ellipsis, and carries on in a later line at the same indent.
+import ./analysis { Analysis }
+import ./columns
+import ./words { Word }
+
+pub type Detail = clauses | phrases
+
+const indent = "    "
+
+// A block is a clause, or at the finer detail a phrase, without the blocks below it. It's known by
+// its leading word.
+type Place { block: Size, depth: Size }
+
+// The words from `start` up to `end`, which are all in one block.
+type Line { start: Size, end: Size }
+
+pub fn text(found: Analysis, detail: Detail) -> Text {
+  places = find_places(found, detail)
+  var first_of = Map<Size, Size>(), last_of = Map<Size, Size>()
+  for at, place in places {
+    _ = first_of.get_or_insert(place.block, at)
+    last_of[place.block] = at
+  }
+
+  columns.align(split_lines(places).map(line => {
+    Place { block, depth } = places[line.start]
+    words = found.words[line.start..line.end]
+    resumes = first_of[block] < line.start
+    label = if resumes {
+      "continues {found.words[first_of[block]].id()}"
+    } else {
+      describe(found, block)
+    }
+
+    before = if resumes { "… " } else { "" }
+    after = if last_of[block] >= line.end { " …" } else { "" }
+    spelled = words.map(word => word.shown()).join(" ")
+    [positions(words), label, "{indent.repeat(depth)}{before}{spelled}{after}"]
+  }))
+}
+
+fn find_places(found: Analysis, detail: Detail) -> List<Place> {
+  claim result.size == found.words.size
+
+  order = found.tree.heads_first()
+  is_clause = find_clauses(found, order)
+  var places = List.filled(found.words.size, Place { block: found.tree.root, depth: 0 })
+  for word in order {
+    head = found.tree.heads[word] else continue
+    above = places[head]
+    if is_clause[word] or (detail == :phrases and is_clause[head]) {
+      is_parallel = found.functions[word].part == :conjunct
+      places[word] = Place {
+        block: word,
+        depth: if is_parallel { above.depth } else { above.depth + 1 },
+      }
+    } else {
+      places[word] = above
+    }
+  }
+
+  places
+}
+
+// Whatever leads a coordination of clauses counts as a clause too, even a conjunction, so that the
+// conjuncts line up with it.
+fn find_clauses(found: Analysis, heads_first: [Size]) -> List<Bool> {
+  var is_clause = found.functions.map(function => function.leads_clause)
+  for word in reverse heads_first {
+    head = found.tree.heads[word] else continue
+    if is_clause[word] and found.functions[word].part == :conjunct { is_clause[head] = true }
+  }
+
+  is_clause
+}
+
+// The lines have the first `count` words, each once and in order.
+spec fn covers(lines: [Line], count: Int) -> Bool {
+  if lines.size == 0 { return count == 0 }
+
+  lines[0].start == 0
+    and lines[lines.size - 1].end == count
+    and (every line in lines { line.start < line.end <= count })
+    and every at in 1..lines.size { lines[at].start == lines[at - 1].end }
+}
+
+fn split_lines(places: [Place]) -> List<Line> {
+  claim covers(result, places.size)
+  claim every line in result {
+    every at in line.start..line.end { places[at] == places[line.start] }
+  }
+
+  var lines = List<Line>()
+  for at, place in places {
+    invariant covers(lines, at)
+    invariant every line in lines {
+      every word in line.start..line.end { places[word] == places[line.start] }
+    }
+
+    if at > 0 and places[at - 1] == place {
+      lines[lines.size - 1].end = at + 1
+    } else {
+      lines.push(Line { start: at, end: at + 1 })
+    }
+  }
+
+  lines
+}
+
+// Returns "main", or a block's role or kind and the word that it depends on, as in "purpose → 3".
+fn describe(found: Analysis, block: Size) -> Text {
+  function = found.functions[block]
+  head = found.tree.heads[block] else return function.label.role else "main"
+  name = if function.text().is_empty() { function.label.kind } else { function.text() }
+  "{name} → {found.words[head].id()}"
+}
+
+// Returns "4-7", or "4-7 s1" if the line has a supplied word too.
+fn positions(words: [Word]) -> Text {
+  written = words.filter(word => word.origin == :written)
+  var parts: List<Text> = match written.size {
+    0 => []
+    1 => [written[0].id()]
+    else => ["{written[0].id()}-{written[written.size - 1].id()}"]
+  }
+
+  for word in words {
+    if word.origin == :supplied { parts.push(word.id()) }
+  }
+
+  parts.join(" ")
+}
