@@ -1,0 +1,58 @@
+import ./samples { analyzed }
+
+// Lists the teacher's supplied words, each with the student's word for it.
+fn supplied_pairs(hers: Str, theirs: Str) -> Text {
+  (teacher, student) = (analyzed(hers), analyzed(theirs))
+  var listed = List<Text>()
+  for at, paired in pair(teacher, student).to_student {
+    word = teacher.words[at]
+    counterpart = if paired is some(other) { student.words[other].spelling } else { "none" }
+    if word.origin == :supplied { listed.push("{word.spelling}={counterpart}") }
+  }
+
+  listed.join(" ")
+}
+
+test "written words pair by position, around supplied words and punctuation" {
+  pairs = pair(analyzed("[S Ὁ [V *] λόγος,]"), analyzed("[S ὁ λ\u{1f79}γος [V *]]"))
+  expect pairs.to_student == [0, 2, 1]
+}
+
+test "a different text isn't compared" {
+  teacher = analyzed("[S [V ἦν] ὁ λόγος]")
+  expect pair(teacher, analyzed("[S [V ἦν] λόγος ὁ]")) fails OtherText {
+    position: 2,
+    teacher: "ὁ",
+    student: "λόγος",
+  }
+
+  expect pair(teacher, analyzed("[S [V ἦν] ὁ *λόγος]")) fails OtherText {
+    position: 3,
+    teacher: "λόγος",
+    student: none,
+  }
+
+  expect pair(teacher, analyzed("[S [V ἦν] ὁ λόγος σου]")) fails OtherText {
+    position: 4,
+    teacher: none,
+    student: "σου",
+  }
+}
+
+test "a supplied verb pairs by its dependents, and not by its order or spelling" {
+  expect supplied_pairs("[S [V *a] α [S β [V *b]]]", "[S α [S [V *x] β] [V *y]]") == "a=y b=x"
+  expect supplied_pairs("[S [V ἦν] [S α [V *a]] [S β γ [V *b]]]", "[S [V ἦν] [S α β γ [V *x]]]")
+    == "a=none b=x"
+  expect supplied_pairs("[S [V ἦν] [S [V *a] [S α [V *b]]]]", "[S [V ἦν] [S [S α [V *x]] [V *y]]]")
+    == "a=y b=x"
+}
+
+test "supplied words with no written dependents pair by their heads and roles" {
+  expect supplied_pairs("[S [V ἦν] *a [N:subject *b]]", "[S [N:subject *x] [N:object *y] [V ἦν]]")
+    == "a=y b=x"
+  expect supplied_pairs("[S [V ἦν] *a [NP *b *c]]", "[S [V ἦν] [NP *x *y] *z]") == "a=z b=x c=y"
+}
+
+test "one that hangs elsewhere pairs only if it's spelled alike" {
+  expect supplied_pairs("[S [V ἦν] *a *b α]", "[S [V ἦν] [NP *x *b α]]") == "a=none b=b"
+}
