@@ -2,6 +2,7 @@
 import cli
 import io
 import system
+import ./compare
 import ./document { Document }
 import ./links
 import ./outline
@@ -11,6 +12,8 @@ import ./rules { Rules }
 type Command =
   | links(file: cli.FileOrDash, Options)           // print the word that each word depends on
   | outline(file: cli.FileOrDash, OutlineOptions)  // print each sentence with its clauses indented
+  // show where a student's links differ
+  | compare(teacher: cli.File, student: cli.FileOrDash, Options)
 
 data Options {
   rules: cli.File,  // the rules that say which word leads each kind of phrase
@@ -27,7 +30,7 @@ OutlineOptions is cli.Cli { rules as "-r --rules RULES", phrases as "-p --phrase
 
 type BadInput { message: Text }
 
-data Output { text: Text, reports: List<Text> }
+data Output { text: Text, reports: List<Text>, differs: Bool = false }
 
 fn read_text(name: Str, path: Path?) -> Text {
   contents = io.reader_or_stdin(path).read_all() catch e {
@@ -44,25 +47,36 @@ fn read_rules(file: cli.File) -> Rules {
   }
 }
 
-fn read_document(file: cli.FileOrDash, head_rules: Rules) -> Document {
-  text = read_text(file.text(), file.path())
-  document.read(file.text(), text, head_rules) catch e {
-    fail BadInput { message: "{file.text()}:{e.line}:{e.column}: {e.message}" }
+fn read_document(name: Str, path: Path?, head_rules: Rules) -> Document {
+  text = read_text(name, path)
+  document.read(name, text, head_rules) catch e {
+    fail BadInput { message: "{name}:{e.line}:{e.column}: {e.message}" }
   }
 }
 
 fn run(command: Command) -> Output {
   match command {
     :links(file, options) => {
-      analyzed = read_document(file, read_rules(options.rules))
+      analyzed = read_document(file.text(), file.path(), read_rules(options.rules))
       Output { text: analyzed.text(found => links.text(found)), reports: analyzed.reports }
     }
     :outline(file, options) => {
-      analyzed = read_document(file, read_rules(options.rules))
+      analyzed = read_document(file.text(), file.path(), read_rules(options.rules))
       detail: outline.Detail = if options.phrases { :phrases } else { :clauses }
       Output {
         text: analyzed.text(found => outline.text(found, detail)),
         reports: analyzed.reports,
+      }
+    }
+    :compare(teacher, student, options) => {
+      head_rules = read_rules(options.rules)
+      hers = read_document(teacher.text(), teacher.path(), head_rules)
+      theirs = read_document(student.text(), student.path(), head_rules)
+      found = compare.compare(hers, theirs)
+      Output {
+        text: found.text,
+        reports: hers.reports + theirs.reports,
+        differs: not found.is_same,
       }
     }
   }
@@ -77,5 +91,5 @@ fn main() -> u8 {
 
   for report in output.reports { io.print_error(report) }
 
-  if output.reports.is_empty() { 0 } else { 1 }
+  if output.differs or not output.reports.is_empty() { 1 } else { 0 }
 }

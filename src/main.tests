@@ -48,6 +48,22 @@ test "outline prints clauses, or their phrases" with scenarios {
   })
 }
 
+test "compare exits with 1 unless every link agrees" with scenarios {
+  with_tool(() => {
+    expect run_command("compare -r rules verses -", input: verses) == CommandResult {
+      stdout: "John 11:35: 3 of 3 links agree\n\nSentence 2: 5 of 5 links agree\n\nTotal: 8 of 8 links agree\n",
+    }
+
+    wrong =
+      run_command("compare -r rules verses -", input: verses.replace("ὁ [N θεός]", "[N ὁ] θεός"))
+    expect wrong.exit_code == 1 and wrong.stdout.ends_with("Total: 6 of 8 links agree\n")
+
+    write_file("student", "[X α β]")
+    expect run_command("compare -r rules verses student").stderr
+      == "student:1:1: Sentence 1: no leading word for [X α β]: there's no rule for X\n"
+  })
+}
+
 test "a reported sentence doesn't stop the others" with scenarios {
   with_tool(() => {
     expect run_command("links -r rules -", input: "= One\n[S [V ἦν] [X α β]]\n[S ἀμήν]")
