@@ -104,6 +104,9 @@ fn pair_by_heads(edit pairs: Pairs, teacher: Analysis, student: Analysis) {
   _ = pairs.add(teacher.tree.root, student.tree.root)
   her_dependents = free_dependents(teacher, pairs.to_student)
   their_dependents = free_dependents(student, pairs.to_teacher)
+  var known_shapes = Map<List<(Size, Int)>, Size>()
+  her_shapes = number_shapes(teacher, her_dependents, edit known_shapes)
+  their_shapes = number_shapes(student, their_dependents, edit known_shapes)
   for head in teacher.tree.heads_first() {
     hers = her_dependents.get(head) else continue
     their_head = pairs.to_student[head] else continue
@@ -113,8 +116,8 @@ fn pair_by_heads(edit pairs: Pairs, teacher: Analysis, student: Analysis) {
         edit pairs,
         hers,
         theirs,
-        word => traits(teacher, her_dependents, word)[..count].join(" "),
-        word => traits(student, their_dependents, word)[..count].join(" "),
+        word => traits(teacher, her_shapes, word)[..count].join(" "),
+        word => traits(student, their_shapes, word)[..count].join(" "),
       )
     }
   }
@@ -129,17 +132,33 @@ fn free_dependents(found: Analysis, counterparts: [Size?]) -> Map<Size, List<Siz
   dependents
 }
 
+// Gives two words the same number if the free words below them are linked alike, in any order.
+fn number_shapes(
+  found: Analysis,
+  dependents: Map<Size, List<Size>>,
+  edit known: Map<List<(Size, Int)>, Size>,
+) -> List<Size> {
+  var shapes = List<Size>.filled(found.words.size, 0)
+  for word in reverse found.tree.heads_first() {
+    var below = List<(Size, Int)>()
+    if dependents.get(word) is some(free) {
+      below =
+        free.map(dependent => (shapes[dependent], Int(found.functions[dependent].part))).sorted()
+    }
+
+    next = known.size
+    shapes[word] = known.get_or_insert(below, next)
+  }
+
+  shapes
+}
+
 const trait_count = 4
 
 // What tells supplied siblings apart, from the most telling to the least.
-fn traits(found: Analysis, dependents: Map<Size, List<Size>>, word: Size) -> [Text; trait_count] {
+fn traits(found: Analysis, shapes: [Size], word: Size) -> [Text; trait_count] {
   function = found.functions[word]
-  [
-    "{dependents.get(word)?.size else 0}",
-    function.part.name,
-    function.label.role else "",
-    found.words[word].key(),
-  ]
+  ["{shapes[word]}", function.part.name, function.label.role else "", found.words[word].key()]
 }
 
 // Pairs the free words that have the same key, in order.

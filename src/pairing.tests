@@ -56,3 +56,10 @@ test "supplied words with no written dependents pair by their heads and roles" {
 test "one that hangs elsewhere pairs only if it's spelled alike" {
   expect supplied_pairs("[S [V ἦν] *a *b α]", "[S [V ἦν] [NP *x *b α]]") == "a=none b=b"
 }
+
+test "supplied siblings that differ only far below are told apart" {
+  expect supplied_pairs(
+    "[S [V ἦν] [NP *a *b] [NP [X [NP *c *d]] *e]]",
+    "[S [V ἦν] [NP [X [NP *v *w]] *x] [NP *y *z]]",
+  ) == "a=y b=z c=v d=w e=x"
+}
