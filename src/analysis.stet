@@ -15,6 +15,8 @@ pub data Function {
   leads_clause: Bool = false,
 }
 
+pub fn Function.is_conjunct(self) -> Bool { @part == :conjunct }
+
 pub fn Function.text(self) -> Text {
   match (@part, @label.role) {
     (:member, role) => role else ""

@@ -27,11 +27,12 @@ fn judge(teacher: Analysis, student: Analysis, pairs: Pairs, word: Size) -> Verd
   require pairs.to_student.size == teacher.words.size
     and pairs.to_teacher.size == student.words.size
 
-  // A link gets credit just when the student has the same word depend on the same word, in the same
-  // way. No kind of bracket comes into it.
+  // A link gets credit just when the student has the same word depend on the same word, and agrees
+  // on whether it's a conjunct. No kind of bracket comes into it.
   claim (result is :right | :other_role)
     == (pairs.to_student[word] is some(theirs)
-      and teacher.functions[word].part == student.functions[theirs].part
+      and (teacher.functions[word].part == :conjunct)
+        == (student.functions[theirs].part == :conjunct)
       and match student.tree.heads[theirs] {
         some(head) => pairs.to_teacher[head] is some(hers) and teacher.tree.heads[word] == hers
         none => word == teacher.tree.root
@@ -45,7 +46,7 @@ fn judge(teacher: Analysis, student: Analysis, pairs: Pairs, word: Size) -> Verd
   }
 
   (wanted, given) = (teacher.functions[word], student.functions[theirs])
-  if not has_same_head or wanted.part != given.part { return :other_link }
+  if not has_same_head or wanted.is_conjunct() != given.is_conjunct() { return :other_link }
 
   if wanted.label.role is none or wanted.label.role == given.label.role {
     :right

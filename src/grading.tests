@@ -29,6 +29,11 @@ test "coordination isn't the same link as apposition" {
   expect graded("[Coord [N α] [N β]]", "[NP [N α] β]")[0] == "1 of 2 links agree"
 }
 
+test "a conjunction may be bracketed inside its conjunct or beside it" {
+  expect graded("[Coord [S α] ἀλλὰ [S β]]", "[Coord [S α] [S ἀλλὰ [V β]]]")
+    == ["3 of 3 links agree"]
+}
+
 test "a supplied word that only one of them has is a difference" {
   (with_verb, without) = ("[S α [V *ἦν] β]", "[NP α β]")
   expect graded(with_verb, without) == [

@@ -50,7 +50,7 @@ fn find_places(found: Analysis, detail: Detail) -> List<Place> {
     head = found.tree.heads[word] else continue
     above = places[head]
     if is_clause[word] or (detail == :phrases and is_clause[head]) {
-      is_parallel = found.functions[word].part == :conjunct
+      is_parallel = found.functions[word].is_conjunct()
       places[word] = Place {
         block: word,
         depth: if is_parallel { above.depth } else { above.depth + 1 },
@@ -69,7 +69,7 @@ fn find_clauses(found: Analysis, heads_first: [Size]) -> List<Bool> {
   var is_clause = found.functions.map(function => function.leads_clause)
   for word in reverse heads_first {
     head = found.tree.heads[word] else continue
-    if is_clause[word] and found.functions[word].part == :conjunct { is_clause[head] = true }
+    if is_clause[word] and found.functions[word].is_conjunct() { is_clause[head] = true }
   }
 
   is_clause

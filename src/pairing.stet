@@ -104,7 +104,7 @@ fn pair_by_heads(edit pairs: Pairs, teacher: Analysis, student: Analysis) {
   _ = pairs.add(teacher.tree.root, student.tree.root)
   her_dependents = free_dependents(teacher, pairs.to_student)
   their_dependents = free_dependents(student, pairs.to_teacher)
-  var known_shapes = Map<List<(Size, Int)>, Size>()
+  var known_shapes = Map<List<(Size, Bool)>, Size>()
   her_shapes = number_shapes(teacher, her_dependents, edit known_shapes)
   their_shapes = number_shapes(student, their_dependents, edit known_shapes)
   for head in teacher.tree.heads_first() {
@@ -136,14 +136,15 @@ fn free_dependents(found: Analysis, counterparts: [Size?]) -> Map<Size, List<Siz
 fn number_shapes(
   found: Analysis,
   dependents: Map<Size, List<Size>>,
-  edit known: Map<List<(Size, Int)>, Size>,
+  edit known: Map<List<(Size, Bool)>, Size>,
 ) -> List<Size> {
   var shapes = List<Size>.filled(found.words.size, 0)
   for word in reverse found.tree.heads_first() {
-    var below = List<(Size, Int)>()
+    var below = List<(Size, Bool)>()
     if dependents.get(word) is some(free) {
-      below =
-        free.map(dependent => (shapes[dependent], Int(found.functions[dependent].part))).sorted()
+      below = free
+        .map(dependent => (shapes[dependent], found.functions[dependent].is_conjunct()))
+        .sorted()
     }
 
     next = known.size
@@ -158,7 +159,12 @@ const trait_count = 4
 // What tells supplied siblings apart, from the most telling to the least.
 fn traits(found: Analysis, shapes: [Size], word: Size) -> [Text; trait_count] {
   function = found.functions[word]
-  ["{shapes[word]}", function.part.name, function.label.role else "", found.words[word].key()]
+  [
+    "{shapes[word]}",
+    "{function.is_conjunct()}",
+    function.label.role else "",
+    found.words[word].key(),
+  ]
 }
 
 // Pairs the free words that have the same key, in order.
