@@ -17,8 +17,13 @@ pub fn Score.is_perfect(self) -> Bool { @agreed == @links and @other_roles == 0 
 
 pub fn Score.text(self) -> Text {
   verb = if @links == 1 { "agrees" } else { "agree" }
-  roles = if @other_roles == 0 { "" } else { ", {@other_roles} of them with another role" }
-  "{@agreed} of {@links.with_noun("link", "links")} {verb}{roles}"
+  roles = if @other_roles == 0 {
+    ""
+  } else {
+    ", {@other_roles.with_commas()} of them with another role"
+  }
+
+  "{@agreed.with_commas()} of {@links.with_noun("link", "links")} {verb}{roles}"
 }
 
 type Verdict = right | other_role | other_link | not_supplied

@@ -51,3 +51,5 @@ test "a supplied word that only one of them has is a difference" {
     "  +  (supplied: ἦν)  not supplied  root",
   ]
 }
+
+expect Score { agreed: 1200, links: 1300 }.text() == "1,200 of 1,300 links agree"

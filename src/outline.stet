@@ -2,6 +2,7 @@
 // an ellipsis, and carries on in a later line at the same indent.
 import ./analysis { Analysis }
 import ./columns
+import ./labels { word_kind }
 import ./words { Word }
 
 pub type Detail = clauses | phrases
@@ -113,7 +114,8 @@ fn describe(found: Analysis, block: Size) -> Text {
   function = found.functions[block]
   head = found.tree.heads[block] else return function.label.role else "main"
   name = if function.text().is_empty() { function.label.kind } else { function.text() }
-  "{name} → {found.words[head].id()}"
+  link = "→ {found.words[head].id()}"
+  if name == word_kind { link } else { "{name} {link}" }
 }
 
 // Returns "4-7", or "4-7 s1" if the line has a supplied word too.

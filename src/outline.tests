@@ -44,3 +44,7 @@ test "the finer outline has a line for each phrase of a clause" {
     "  4-6  PP → 2           ἐν τῇ πόλει",
   ]
 }
+
+test "a word with no bracket has no label" {
+  expect text(analyzed("[S οὐκ [V ἦν]]"), :phrases) == "  1  → 2       οὐκ\n  2  main  ἦν\n"
+}
