@@ -1,0 +1,16 @@
+= Acts 1:5
+[S [Pron:subject ὑμεῖς] δὲ [PP [P ἐν] πνεύματι] [VP [V βαπτισθήσεσθε] ἁγίῳ]]
+
+= Matthew 5:8
+[S [V *] [Adj:predicate μακάριοι] [NP:subject οἱ [Adj καθαροὶ] [NP τῇ [N καρδίᾳ]]]
+   [S:cause ὅτι [Pron:subject αὐτοὶ] [VP [NP:object τὸν [N θεὸν]] [V ὄψονται]]]]
+
+= John 3:16
+[S Οὕτως γὰρ [V ἠγάπησεν] [NP:subject ὁ [N θεὸς]] [NP:object τὸν [N κόσμον]]
+   [S:purpose ὥστε [NP:object τὸν [N υἱὸν] [NP:attribute τὸν [Adj μονογενῆ]]] [V ἔδωκεν]
+      [S:purpose ἵνα [NP:subject πᾶς ὁ [S [Ptc πιστεύων] [PP [P εἰς] αὐτὸν]]]
+         [Coord [VP μὴ [V ἀπόληται]] [Conj ἀλλ’] [VP [V ἔχῃ] [NP:object [N ζωὴν] αἰώνιον]]]]]]
+
+= 1 Corinthians 3:6
+[Coord [S [Pron:subject ἐγὼ] [V ἐφύτευσα]] [S [N:subject Ἀπολλῶς] [V ἐπότισεν]]
+       [S [Conj ἀλλὰ] [NP:subject ὁ [N θεὸς]] [V ηὔξανεν]]]

@@ -1,0 +1,40 @@
+#!/bin/sh
+# Runs the built program, $PROGRAM, on the examples and on very large inputs.
+set -eu
+examples=$(dirname "$0")/../examples
+
+# Runs a command with the example rules, keeps its output in out and err, and checks its exit code.
+expect_exit() {
+  expected=$1
+  shift
+  code=0
+  "$PROGRAM" "$@" --rules "$examples/rules.txt" > out 2> err || code=$?
+  [ "$code" = "$expected" ] || { echo "$*: expected exit $expected, got $code: $(head err)"; exit 1; }
+}
+
+expect_line() {
+  grep -qxF -- "$1" out || { echo "expected the line '$1' in: $(tail out)"; exit 1; }
+}
+
+repeat() {
+  awk -v count="$1" -v text="$2" 'BEGIN { for (i = 0; i < count; i++) print text }'
+}
+
+expect_exit 0 links "$examples/teacher.txt"
+expect_line '  6  ἁγίῳ           → 4 πνεύματι'
+expect_exit 0 outline - < "$examples/teacher.txt"
+expect_line '  6-10    cause → s1      ὅτι αὐτοὶ τὸν θεὸν ὄψονται.'
+expect_exit 1 compare "$examples/teacher.txt" "$examples/student.txt"
+expect_line 'Total: 49 of 50 links agree, 1 of them with another role'
+expect_exit 2 links missing
+
+# More words than the New Testament has.
+repeat 40000 '[S [NP:subject@a ὁ] δὲ [@a [N Ἰησοῦς]] [V *ἦν] ἐκεῖ.]' > long
+expect_exit 0 compare long long
+expect_line 'Total: 200,000 of 200,000 links agree'
+
+# One sentence, nested far deeper than a stack could follow.
+{ repeat 100000 '[NP α [N'; echo 'β'; repeat 100000 ']]'; } > deep
+expect_exit 0 links deep
+[ "$(wc -l < out)" -eq 100002 ]
+expect_exit 0 outline deep
