@@ -17,3 +17,20 @@ SPEC.md is a brief, so these were decided without the teacher. README.md has the
 5. The pieces that a tag joins count as one phrase, whatever stands between them.
 6. A student is judged by the links alone: other brackets that give my links are right, and a word
    that depends on something else is always shown.
+
+## Other rules that a user would notice
+- Punctuation that stands alone isn't a word. It joins the written word before it, or the next one
+  if it opens something (as `«` does) or begins the sentence.
+- Unbalanced brackets, a bad label, a control character or a sentence with no written word refuse
+  the whole file. A bad tag or an empty bracket is reported like a phrase, for its sentence alone.
+- A tag that's used only once is reported, since it's likely a typing mistake.
+- A word's role is that of the largest phrase that it leads. Roles on smaller ones only guide rules.
+- `first` and `last` go by where each member begins.
+- A word outside a coordination that modifies all of it depends on the coordination's leading word,
+  so its link doesn't say whether it's shared.
+- A student's text has to be the teacher's, apart from punctuation, case and how accents are encoded.
+  A sentence that's miscopied, missing or reported earns none of its links.
+- A sentence that only the student has, or that's reported in the teacher's file, is named and left
+  out of the score.
+- A supplied word is compared by its links, and not by its spelling or where it was typed. One that
+  only the student supplies counts as one more link, which doesn't agree.
