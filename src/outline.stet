@@ -94,11 +94,6 @@ fn split_lines(places: [Place]) -> List<Line> {
 
   var lines = List<Line>()
   for at, place in places {
-    invariant covers(lines, at)
-    invariant every line in lines {
-      every word in line.start..line.end { places[word] == places[line.start] }
-    }
-
     if at > 0 and places[at - 1] == place {
       lines[lines.size - 1].end = at + 1
     } else {

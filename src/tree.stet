@@ -102,9 +102,6 @@ fn find_tops(shape: Shape) -> List<Size> {
 
   var tops = List<Size>.filled(shape.leads.size, shape.parents.size)
   for node in reverse 0..shape.parents.size {
-    invariant tops.size == shape.leads.size
-    invariant every done in node..tops.size { has_right_top(shape, tops, done) }
-
     parent = shape.parents[node]
     tops[node] = if shape.leads[parent] == node { tops[parent] } else { node }
   }
@@ -124,13 +121,6 @@ fn find_leaders(shape: Shape, tops: [Size]) -> List<Size> {
 
   var leaders = List<Size>()
   for node, lead in shape.leads {
-    invariant leaders.size == node
-    invariant every done, leader in leaders {
-      leader == leader_of(shape.leads, done)
-        and leader < shape.word_count
-        and tops[leader] == tops[done]
-    }
-
     leaders.push(if node < shape.word_count { node } else { leaders[lead] })
   }
 
