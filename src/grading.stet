@@ -43,6 +43,13 @@ fn judge(teacher: Analysis, student: Analysis, pairs: Pairs, word: Size) -> Verd
         none => word == teacher.tree.root
       })
 
+  // A role is wrong only where the teacher gave one, and the student's isn't that one.
+  claim if result is :right | :other_role and pairs.to_student[word] is some(theirs) {
+    (result == :other_role)
+      == (teacher.functions[word].label.role is some(role)
+        and student.functions[theirs].label.role != role)
+  }
+
   theirs = pairs.to_student[word] else return :not_supplied
   has_same_head = match (teacher.tree.heads[word], student.tree.heads[theirs]) {
     (some(her_head), some(their_head)) => pairs.to_student[her_head] == their_head
