@@ -10,6 +10,17 @@ fn rows(found: Analysis) -> List<List<Text>> {
     result[at][0] == word.id() and result[at][1] == word.shown()
   }
 
+  // A row names the word that its own depends on, and only the root's says "root".
+  claim every at, head in found.tree.heads {
+    if head is some(word) {
+      result[at][2] == "→ {found.words[word].id()} {found.words[word].shown()}"
+    } else {
+      result[at][2] == "root"
+    }
+  }
+
+  claim every at, function in found.functions { result[at][3] == function.text() }
+
   List.filled_by(found.words.size, at => row(found, at))
 }
 

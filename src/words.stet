@@ -37,15 +37,24 @@ pub fn number(typed: [Typed]) -> List<Word> {
 
 // Returns "3" for the third written word, and "s1" for the first supplied one.
 pub fn Word.id(self) -> Text {
+  claim if @origin == :written { parsed_int(result) == @number } else { result.starts_with("s") }
+
   match @origin {
     :written => "{@number}"
     :supplied => "s{@number}"
   }
 }
 
+// An id names one word of its sentence, so a supplied word's is never a written word's.
+pub proof fn ids_differ(typed: [Typed], one: Size, other: Size) {
+  require one < other < typed.size
+  claim if number(typed) returns numbered { numbered[one].id() != numbered[other].id() }
+}
+
 // All output spells a word through this.
 pub fn Word.shown(self) -> Text {
   claim if @origin == :written { result == @spelling } else { result.starts_with("(supplied") }
+  claim if @origin == :supplied and @spelling != "" { result == "(supplied: {@spelling})" }
 
   match @origin {
     :written => @spelling
