@@ -2,6 +2,10 @@
 import scan
 import unicode
 import ./labels { Label, is_name }
+import ./typed_words {
+  Token, after_label, after_line, after_word, bare, bare_words, chars_of, letters, text_ends_at,
+  tokens, tokens_of_file, written_text,
+}
 import ./words { Typed, Word, is_punctuation }
 
 // One pair of brackets. It has a label, a tag or both.
@@ -21,16 +25,38 @@ pub data Sentence {
 
 // Fails with a scan.ParseError at the first mistake.
 pub fn parse(text: Str) -> List<Sentence> {
+  // No letter or mark of the written text is lost, doubled or moved.
+  claim if succeeds {
+    written_text(all_words(result)) == written_text(tokens_of_file(chars_of(text)))
+  }
+
+  // No word is split or run into another, and just the ones with a * are supplied.
+  claim if succeeds {
+    bare_words(all_words(result)) == bare_words(tokens_of_file(chars_of(text)))
+  }
+
   var input = scan.new(text), sentences = List<Sentence>()
-  _ = input.eat("\u{feff}")
+  if input.peek() == '\u{feff}' { _ = input.next() }
   loop {
+    invariant accounts_for(all_words(sentences), [], ahead(input), tokens_of_file(chars_of(text)))
+
     skip_blanks(edit input)
     if input.is_at_end() { return sentences }
 
     title = if input.eat("=") { some(read_title(edit input)) } else { none }
     skip_blanks(edit input)
     match input.peek() {
-      some('[') => sentences.push(read_sentence(edit input, title))
+      some('[') => {
+        spec unread = ahead(input)
+        spec done = all_words(sentences)
+        prove accounts_for(done, [], unread, tokens_of_file(chars_of(text)))
+        sentence = read_sentence(edit input, title)
+        spec added = tokens_of(sentence)
+        sentences.push(sentence)
+        prove all_words(sentences) == done + added
+        prove written_text(done + added) == written_text(done) + written_text(added)
+        prove bare_words(done + added) == bare_words(done) + bare_words(added)
+      }
       some(']') => fail input.error("this ] has no [ to close")
       some('=') | none => fail input.error("expected a sentence after the title")
       else => fail input.error("this stands outside any sentence's brackets")
@@ -38,12 +64,46 @@ pub fn parse(text: Str) -> List<Sentence> {
   }
 }
 
+spec fn ahead(input: scan.Scanner) -> [Char] { chars_of(input.rest) }
+
+spec fn token_of(word: Typed) -> Token {
+  Token { origin: word.origin, chars: chars_of(word.spelling) }
+}
+
+spec fn tokens_of(sentence: Sentence) -> [Token] {
+  sentence.words.map(word => Token { origin: word.origin, chars: chars_of(word.spelling) })
+}
+
+spec fn all_words(sentences: [Sentence]) -> [Token] {
+  sentences.flat_map(sentence => tokens_of(sentence))
+}
+
+// The words that are done, the marks that wait for a word and the unread text make up `whole`.
+spec fn accounts_for(done: [Token], waiting: [Char], unread: [Char], whole: [Token]) -> Bool {
+  written_text(done) + waiting + written_text(tokens(unread)) == written_text(whole)
+    and bare_words(done) + bare_words(tokens(unread)) == bare_words(whole)
+}
+
 // Skips spaces and comments.
 fn skip_blanks(edit input: scan.Scanner) {
-  loop {
-    _ = input.eat_chars_while(c => c.is_space())
-    if not input.eat("#") { return }
-    _ = input.eat_chars_while(c => not is_line_end(c))
+  claim tokens(ahead(input)) == tokens(ahead(old input))
+  claim if ahead(input).first() is some(c) { not c.is_space() and c != '#' }
+
+  while input.peek() is some(c) and (c.is_space() or c == '#') {
+    invariant tokens(ahead(input)) == tokens(ahead(old input))
+
+    _ = input.next()
+    if c == '#' { skip_comment(edit input) }
+  }
+}
+
+fn skip_comment(edit input: scan.Scanner) {
+  claim ahead(input) == after_line(ahead(old input))
+
+  while input.peek() is some(c) and not is_line_end(c) {
+    invariant after_line(ahead(input)) == after_line(ahead(old input))
+
+    _ = input.next()
   }
 }
 
@@ -54,8 +114,17 @@ fn is_control(c: Char) -> Bool { unicode.category(c) == :control and not c.is_sp
 fn ends_token(c: Char) -> Bool { c.is_space() or c is '[' | ']' }
 
 fn read_title(edit input: scan.Scanner) -> Text {
-  title = unicode.words(input.eat_chars_while(c => not is_line_end(c) and not is_control(c)))
-  if input.peek() is some(c) and is_control(c) { fail input.error("this is a control character") }
+  claim if succeeds { ahead(input) == after_line(ahead(old input)) }
+
+  start = input.offset()
+  while input.peek() is some(c) and not is_line_end(c) {
+    invariant after_line(ahead(input)) == after_line(ahead(old input))
+
+    if is_control(c) { fail input.error("this is a control character") }
+    _ = input.next()
+  }
+
+  title = unicode.words(input.text_since(start))
   if title.is_empty() { fail input.error("expected a title after =") }
   if title.any(part => part.has('[')) {
     fail input.error("a title needs a line of its own, with no [")
@@ -65,9 +134,22 @@ fn read_title(edit input: scan.Scanner) -> Text {
 }
 
 fn read_sentence(edit input: scan.Scanner, title: Text?) -> Sentence {
+  proved require ahead(input).first() == '['
+  claim if succeeds {
+    accounts_for(tokens_of(result), [], ahead(input), tokens(ahead(old input)))
+  }
+
   var brackets: List<Bracket> = [read_opening(edit input, none)], draft = Draft {}
   var innermost: Size? = 0
   while innermost is some(open) {
+    invariant draft.is_sound()
+    invariant accounts_for(
+      typed_tokens(draft.words),
+      chars_of(draft.waiting),
+      ahead(input),
+      tokens(ahead(old input)),
+    )
+
     skip_blanks(edit input)
     match input.peek() {
       some('=') | none => fail input.error_at(brackets[open].offset, "this [ is never closed")
@@ -85,15 +167,24 @@ fn read_sentence(edit input: scan.Scanner, title: Text?) -> Sentence {
 
   last = draft.last_written
     else fail input.error_at(brackets[0].offset, "this sentence has no written word")
-  draft.words[last].spelling += draft.waiting
+  attach(edit draft.words, last, draft.waiting)
   Sentence { title, words: words.number(draft.words), holders: draft.holders, brackets }
 }
 
 // Reads `[KIND:role@tag`, or `[@tag`.
 fn read_opening(edit input: scan.Scanner, outer: Size?) -> Bracket {
+  proved require ahead(input).first() == '['
+  claim if succeeds { tokens(ahead(input)) == tokens(ahead(old input)) }
+
   offset = input.offset()
   _ = input.eat("[")
-  (named, tag) = input.eat_chars_while(c => not ends_token(c)).cut('@')
+  while input.peek() is some(c) and not ends_token(c) {
+    invariant after_label(ahead(input)) == after_label(ahead(old input)[1..])
+
+    _ = input.next()
+  }
+
+  (named, tag) = input.text_since(offset + 1).cut('@')
   (kind, role) = named.cut(':')
   is_tag_alone = named.is_empty() and tag is not none
   has_good_label = is_name(kind) and (role is none or role is some(name) and is_name(name))
@@ -109,27 +200,39 @@ fn read_opening(edit input: scan.Scanner, outer: Size?) -> Bracket {
 }
 
 fn read_word(edit input: scan.Scanner) -> Typed {
-  origin: words.Origin = if input.eat("*") { :supplied } else { :written }
-  var spelling = ""
-  loop {
-    spelling += input.eat_chars_while(c => not (ends_token(c) or is_control(c) or c is '\\' | '*'))
-    match input.peek() {
-      // Otherwise an implied word, as in `(*ἐστίν)`, would pass for a written one.
-      some('*') =>
-        fail input.error("a * has to begin its supplied word. For a written one, type \\*")
-      some('\\') => spelling.push_char(read_escape(edit input))
-      some(c) if is_control(c) => fail input.error("this is a control character")
-      else => return Typed { origin, spelling }
-    }
+  proved require ahead(input).first() is some(c) and not ends_token(c) and c is not '#' | '='
+  claim if succeeds {
+    [token_of(result)] + tokens(ahead(input)) == tokens(ahead(old input))
   }
+
+  origin: words.Origin = if input.eat("*") { :supplied } else { :written }
+  spec word = ahead(input)
+  var spelling = ""
+  while input.peek() is some(c) and not ends_token(c) {
+    invariant chars_of(spelling) + typed_words.spelling(ahead(input)) == typed_words.spelling(word)
+    invariant after_word(ahead(input)) == after_word(word)
+
+    // Otherwise an implied word, as in `(*ἐστίν)`, would pass for a written one.
+    if c == '*' {
+      fail input.error("a * has to begin its supplied word. For a written one, type \\*")
+    }
+
+    if is_control(c) { fail input.error("this is a control character") }
+    _ = input.next()
+    spelling.push_char(if c == '\\' { read_escaped(edit input) } else { c })
+  }
+
+  Typed { origin, spelling }
 }
 
-fn read_escape(edit input: scan.Scanner) -> Char {
-  offset = input.offset()
-  _ = input.eat("\\")
+// Reads the character after a backslash.
+fn read_escaped(edit input: scan.Scanner) -> Char {
+  claim if succeeds { [result] + ahead(input) == ahead(old input) }
+
+  backslash = input.offset() - 1
   match input.next() {
     some(c) if c is '[' | ']' | '*' | '#' | '=' | '\\' => c
-    else => fail input.error_at(offset, "a \\ has to be followed by one of [ ] * # = \\")
+    else => fail input.error_at(backslash, "a \\ has to be followed by one of [ ] * # = \\")
   }
 }
 
@@ -142,7 +245,29 @@ type Draft {
   waiting: Text = "",
 }
 
+spec fn typed_tokens(typed: [Typed]) -> [Token] { typed.map(word => token_of(word)) }
+
+spec fn is_last_written(typed: [Typed], last: Int) -> Bool {
+  0 <= last < typed.size
+    and typed[last].origin == :written
+    and every later in last + 1..typed.size { typed[later].origin == :supplied }
+}
+
+spec fn Draft.is_sound(self) -> Bool {
+  letters(chars_of(@waiting)).size == 0
+    and if @last_written is some(last) { is_last_written(@words, last) } else { true }
+}
+
 fn Draft.add(edit self, take word: Typed, holder: Size) {
+  proved require @is_sound()
+  claim @is_sound()
+  claim written_text(typed_tokens(@words)) + chars_of(@waiting)
+    == written_text(typed_tokens(old @words))
+      + chars_of(old @waiting)
+      + written_text([token_of(old word)])
+  claim bare_words(typed_tokens(@words))
+    == bare_words(typed_tokens(old @words)) + bare(token_of(old word))
+
   if word.origin == :written {
     if word.spelling.char_list().all(c => is_punctuation(c)) {
       return @add_punctuation(word.spelling)
@@ -157,11 +282,33 @@ fn Draft.add(edit self, take word: Typed, holder: Size) {
 }
 
 fn Draft.add_punctuation(edit self, marks: Str) {
+  proved require @is_sound() and letters(chars_of(marks)).size == 0
+  claim @is_sound()
+  claim written_text(typed_tokens(@words)) + chars_of(@waiting)
+    == written_text(typed_tokens(old @words)) + chars_of(old @waiting) + chars_of(marks)
+  claim bare_words(typed_tokens(@words)) == bare_words(typed_tokens(old @words))
+
   opens =
     marks.char_list().any(c => unicode.category(c) is :open_punctuation | :initial_punctuation)
   if @last_written is some(last) and not opens and @waiting.is_empty() {
-    @words[last].spelling += marks
+    attach(edit @words, last, marks)
   } else {
     @waiting += marks
   }
+}
+
+// Adds punctuation to the end of the last written word.
+fn attach(edit typed: List<Typed>, last: Size, marks: Str) {
+  proved require is_last_written(typed, last) and letters(chars_of(marks)).size == 0
+  claim typed.size == old typed.size and is_last_written(typed, last)
+  claim written_text(typed_tokens(typed)) == written_text(typed_tokens(old typed)) + chars_of(marks)
+  claim bare_words(typed_tokens(typed)) == bare_words(typed_tokens(old typed))
+
+  spec before = typed_tokens(typed)
+  typed[last].spelling += marks
+  spec after = typed_tokens(typed)
+  prove after[..last] == before[..last] and after[last + 1..] == before[last + 1..]
+  prove after[last].chars == before[last].chars + chars_of(marks)
+  proof text_ends_at(before, last)
+  proof text_ends_at(after, last)
 }

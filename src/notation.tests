@@ -70,3 +70,55 @@ test "any word is read back exactly as it was spelled" (before: Text, after: Tex
 
   expect words_of("[S α [N {typed}] β]") == "1=α 2={spelling} 3=β"
 }
+
+type Sort = word | supplied | opener | closer | nothing
+
+table Piece     | typed: Str   | spelling: Str | sort: Sort {
+  word          | "λόγος"      | "λόγος"       | :word
+  elided        | "«ἀλλ’"      | "«ἀλλ’"       | :word
+  escaped       | `\[τοῦ\]\\`  | `[τοῦ]\`      | :word
+  with_signs    | "α#β=γ"      | "α#β=γ"       | :word
+  bracketed     | "[N θεός·]"  | "θεός·"       | :word
+  supplied      | "*ἦν,"       | "ἦν,"         | :supplied
+  star          | "[V *]"      | ""            | :supplied
+  quote         | "«"          | "«"           | :opener
+  editor_opens  | `\[`         | "["           | :opener
+  comma         | ","          | ","           | :closer
+  editor_closes | `\]·`        | "]·"          | :closer
+  asterisk      | `\*`         | "*"           | :closer
+  comment       | "# [ὁ *\\\r" | ""            | :nothing
+}
+
+// The written word that a lone mark joins, by the rule in NOTES.md.
+fn owner_of_mark(pieces: [Piece], mark: Size) -> Size? {
+  next = pieces[mark..].find_where(piece => piece.sort == :word).map(at => mark + at)
+  previous = pieces[..mark].find_last_where(piece => piece.sort == :word) else return next
+  if pieces[previous..mark + 1].any(piece => piece.sort == :opener) {
+    next else previous
+  } else {
+    previous
+  }
+}
+
+test "each lone mark joins the word that the notes say" (before: List<Piece>, after: List<Piece>) {
+  pieces = before + [Piece.word] + after
+  var expected = List<Text>()
+  for at, piece in pieces {
+    if piece.sort is not :word | :supplied { continue }
+
+    var spelling = if piece.sort == :supplied { "*" } else { "" }
+    for other, part in pieces {
+      is_mark = part.sort is :opener | :closer
+      if other == at or (is_mark and owner_of_mark(pieces, other) == at) {
+        spelling += part.spelling
+      }
+    }
+
+    expected.push(spelling)
+  }
+
+  sentence = parse("[S {pieces.map(piece => piece.typed).join(each(" ", "\n", "\u{a0}"))}]")[0]
+  expect sentence.words.map(
+    word => "{if word.origin == :supplied { "*" } else { "" }}{word.spelling}"
+  ) == expected
+}

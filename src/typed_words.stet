@@ -1,0 +1,80 @@
+// Which words a file has, by README.md's table of the markup. Only claims use this, and it shares
+// nothing with the reader but the meaning of punctuation.
+import ./words { Origin, is_punctuation }
+
+// A word as it stands in the file, or punctuation that stands alone.
+pub spec data Token { origin: Origin, chars: List<Char> }
+
+pub spec fn chars_of(text: Str) -> [Char] { text.chars.remaining() }
+
+pub spec fn tokens_of_file(text: [Char]) -> [Token] {
+  tokens(if text.first() == '\u{feff}' { text[1..] } else { text })
+}
+
+pub spec fn tokens(text: [Char]) -> [Token] {
+  decreases text.size
+
+  c = text.first() else return []
+  rest = text[1..]
+  if c is '#' | '=' { return tokens(after_line(rest)) }
+  if c == '[' { return tokens(after_label(rest)) }
+  if c == ']' or c.is_space() { return tokens(rest) }
+  if c == '*' {
+    return [Token { origin: :supplied, chars: spelling(rest) }] + tokens(after_word(rest))
+  }
+
+  [Token { origin: :written, chars: spelling(text) }] + tokens(after_word(text))
+}
+
+spec fn is_break(c: Char) -> Bool { c == '[' or c == ']' or c.is_space() }
+
+pub spec fn after_line(text: [Char]) -> [Char] {
+  claim result.size <= text.size
+
+  if text.size == 0 or text[0] is '\n' | '\r' { text } else { after_line(text[1..]) }
+}
+
+pub spec fn after_label(text: [Char]) -> [Char] {
+  claim result.size <= text.size
+
+  if text.size == 0 or is_break(text[0]) { text } else { after_label(text[1..]) }
+}
+
+// The word that `text` begins with. A backslash stands for the character after it.
+pub spec fn spelling(text: [Char]) -> [Char] {
+  if text.size == 0 or is_break(text[0]) { return [] }
+  if text[0] == '\\' and text.size > 1 { return [text[1]] + spelling(text[2..]) }
+  [text[0]] + spelling(text[1..])
+}
+
+pub spec fn after_word(text: [Char]) -> [Char] {
+  claim result.size <= text.size
+  claim if text.size > 0 and not is_break(text[0]) { result.size < text.size }
+
+  if text.size == 0 or is_break(text[0]) { return text }
+  after_word(text[if text[0] == '\\' and text.size > 1 { 2 } else { 1 }..])
+}
+
+// Every letter and mark of the written text, in order.
+pub spec fn written_text(typed: [Token]) -> [Char] {
+  typed.flat_map(token => if token.origin == :written { token.chars } else { [] })
+}
+
+pub spec fn letters(chars: [Char]) -> [Char] { chars.filter(c => not is_punctuation(c)) }
+
+// The words, with the written ones' punctuation left out, since that may join a neighbor.
+pub spec fn bare_words(typed: [Token]) -> [Token] { typed.flat_map(token => bare(token)) }
+
+pub spec fn bare(token: Token) -> [Token] {
+  if token.origin == :supplied { return [token] }
+  if letters(token.chars).size == 0 { return [] }
+  [Token { origin: :written, chars: letters(token.chars) }]
+}
+
+pub proof fn text_ends_at(typed: [Token], last: Int) {
+  require 0 <= last < typed.size and typed[last].origin == :written
+  require every later in last + 1..typed.size { typed[later].origin == :supplied }
+  claim written_text(typed) == written_text(typed[..last]) + typed[last].chars
+
+  if last + 1 < typed.size { text_ends_at(typed[..typed.size - 1], last) }
+}
