@@ -37,7 +37,7 @@ pub fn analyze(sentence: Sentence, rules: Rules) -> Analysis {
   claim if succeeds { result.words == sentence.words }
 
   word_count = sentence.words.size
-  nodes = phrases.join(sentence)
+  nodes = phrases.join(sentence).nodes
   var seen = nodes.map(node => as_member(node))
   parts = coordination.find_parts(nodes, rules, edit seen)
   leads = find_leads(sentence.words, nodes, seen, rules)

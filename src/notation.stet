@@ -16,11 +16,21 @@ pub data Bracket {
   offset: Size,  // where it opens in the file, in bytes
 }
 
-pub data Sentence {
-  title: Text?,
-  words: List<Word>,
-  holders: List<Size>,      // the innermost bracket around each word
-  brackets: List<Bracket>,  // in the order that they open, so the first holds the whole sentence
+pub type Sentence {
+  pub readonly title: Text?,
+  pub readonly words: List<Word>,
+  pub readonly holders: List<Size>,      // the innermost bracket around each word
+  pub readonly brackets: List<Bracket>,  // in the order that they open
+}
+  claim 0 < @words.size == @holders.size and every holder in @holders { holder < @brackets.size }
+  claim are_nested(@brackets)
+
+// The first bracket holds the whole sentence, and each other one stands in an earlier one.
+pub spec fn are_nested(brackets: [Bracket]) -> Bool {
+  brackets.size > 0 and every at, bracket in brackets {
+    (bracket.label is not none or bracket.tag is not none)
+      and if bracket.outer is some(outer) { outer < at } else { at == 0 }
+  }
 }
 
 // Fails with a scan.ParseError at the first mistake.
@@ -142,7 +152,10 @@ fn read_sentence(edit input: scan.Scanner, title: Text?) -> Sentence {
   var brackets: List<Bracket> = [read_opening(edit input, none)], draft = Draft {}
   var innermost: Size? = 0
   while innermost is some(open) {
-    invariant draft.is_sound()
+    invariant draft.is_sound() and are_nested(brackets)
+    invariant if innermost is some(at) { at < brackets.size }
+    invariant draft.holders.size == draft.words.size
+    invariant every holder in draft.holders { holder < brackets.size }
     invariant accounts_for(
       typed_tokens(draft.words),
       chars_of(draft.waiting),
@@ -175,6 +188,9 @@ fn read_sentence(edit input: scan.Scanner, title: Text?) -> Sentence {
 fn read_opening(edit input: scan.Scanner, outer: Size?) -> Bracket {
   proved require ahead(input).first() == '['
   claim if succeeds { tokens(ahead(input)) == tokens(ahead(old input)) }
+  claim if succeeds {
+    result.outer == outer and (result.label is not none or result.tag is not none)
+  }
 
   offset = input.offset()
   _ = input.eat("[")
@@ -259,8 +275,9 @@ spec fn Draft.is_sound(self) -> Bool {
 }
 
 fn Draft.add(edit self, take word: Typed, holder: Size) {
-  proved require @is_sound()
-  claim @is_sound()
+  proved require @is_sound() and @holders.size == @words.size
+  claim @is_sound() and @holders.size == @words.size
+  claim @holders == old @holders or @holders == old @holders + [holder]
   claim written_text(typed_tokens(@words)) + chars_of(@waiting)
     == written_text(typed_tokens(old @words))
       + chars_of(old @waiting)
@@ -283,7 +300,7 @@ fn Draft.add(edit self, take word: Typed, holder: Size) {
 
 fn Draft.add_punctuation(edit self, marks: Str) {
   proved require @is_sound() and letters(chars_of(marks)).size == 0
-  claim @is_sound()
+  claim @is_sound() and @words.size == old @words.size and @holders == old @holders
   claim written_text(typed_tokens(@words)) + chars_of(@waiting)
     == written_text(typed_tokens(old @words)) + chars_of(old @waiting) + chars_of(marks)
   claim bare_words(typed_tokens(@words)) == bare_words(typed_tokens(old @words))
@@ -308,7 +325,6 @@ fn attach(edit typed: List<Typed>, last: Size, marks: Str) {
   typed[last].spelling += marks
   spec after = typed_tokens(typed)
   prove after[..last] == before[..last] and after[last + 1..] == before[last + 1..]
-  prove after[last].chars == before[last].chars + chars_of(marks)
   proof text_ends_at(before, last)
   proof text_ends_at(after, last)
 }

@@ -1,6 +1,8 @@
 // Joins tagged brackets into whole phrases. After this, an interrupted phrase is like any other.
+part nesting
+
 import ./labels { Label, word_kind }
-import ./notation { Sentence }
+import ./notation { Bracket, Sentence, are_nested }
 
 // A word or a phrase. A sentence's nodes are its words, in order, and then its phrases, each after
 // all that it contains. So the last node is the whole sentence.
@@ -11,6 +13,59 @@ pub data Node {
   members: List<Size> = [],  // in the order of their first words
   first: Size = 0,           // the first and last of its words, which may have others between them
   last: Size = 0,
+}
+
+pub data Joined {
+  nodes: List<Node>,
+  node_of: List<Size>,  // the phrase that each bracket is a piece of
+}
+
+// Every node but the last stands in a later one, which is a phrase.
+pub spec fn has_nested_parents(nodes: [Node], word_count: Int) -> Bool {
+  0 < word_count < nodes.size and every at, node in nodes {
+    if node.parent is some(parent) {
+      at < parent < nodes.size and parent >= word_count
+    } else {
+      at == nodes.size - 1
+    }
+  }
+}
+
+// A phrase's members are just the nodes that stand in it.
+pub spec fn has_right_members(nodes: [Node]) -> Bool {
+  (every at, node in nodes {
+    every member in node.members { member < at and nodes[member].parent == at }
+  })
+    and every at, node in nodes {
+      if node.parent is some(parent) { parent < nodes.size and nodes[parent].members.has(at) }
+    }
+}
+
+// A phrase begins with its first member, and its members are listed once each, by where they begin.
+pub spec fn is_in_order(nodes: [Node], word_count: Int, at: Int) -> Bool {
+  node = nodes[at]
+  if at < word_count { return node.first == at and node.last == at }
+
+  node.members.size > 0
+    and (every member in node.members { member < at and nodes[member].last <= node.last })
+    and node.first == nodes[node.members[0]].first
+    and node.last < word_count
+    and every later, member in node.members {
+      every earlier in 0..later {
+        node.members[earlier] != member
+          and nodes[node.members[earlier]].first <= nodes[member].first
+      }
+    }
+}
+
+pub spec fn are_phrases(nodes: [Node], word_count: Int) -> Bool {
+  has_nested_parents(nodes, word_count)
+    and has_right_members(nodes)
+    and every at in 0..nodes.size { is_in_order(nodes, word_count, at) }
+}
+
+spec fn are_one_phrase(brackets: [Bracket], one: Int, other: Int) -> Bool {
+  one == other or (brackets[one].tag is not none and brackets[one].tag == brackets[other].tag)
 }
 
 pub data Problem { offset: Size, message: Text }
@@ -26,34 +81,113 @@ pub fn refuse_if_any(problems: [Problem]) {
   }
 }
 
-pub fn join(sentence: Sentence) -> List<Node> {
+pub fn join(sentence: Sentence) -> Joined {
+  claim if succeeds { are_phrases(result.nodes, sentence.words.size) }
+  claim if succeeds {
+    result.node_of.size == sentence.brackets.size
+      and every node in result.node_of { sentence.words.size <= node < result.nodes.size }
+  }
+
+  // Two brackets are one phrase just when they have the same tag, wherever they stand.
+  claim if succeeds {
+    every one, node in result.node_of {
+      every other, other_node in result.node_of {
+        (node == other_node) == are_one_phrase(sentence.brackets, one, other)
+      }
+    }
+  }
+
+  // A word belongs to the phrase of the bracket that it stands in.
+  claim if succeeds {
+    every word, holder in sentence.holders {
+      result.nodes[word].parent == result.node_of[holder]
+        and result.nodes[word].label == Label { kind: word_kind }
+    }
+  }
+
+  // A phrase is what its labeled pieces say, and belongs where they stand.
+  claim if succeeds {
+    every at, bracket in sentence.brackets {
+      if bracket.label is some(label) {
+        node = result.nodes[result.node_of[at]]
+        agrees(label, node.label)
+          and if bracket.outer is some(outer) {
+            node.parent == result.node_of[outer]
+          } else {
+            node.parent is none
+          }
+      }
+    }
+  }
+
+  // It has no role but one that a piece gives it.
+  claim if succeeds {
+    every node in result.node_of {
+      role = result.nodes[node].label.role
+      role is none or any piece, bracket in sentence.brackets {
+        result.node_of[piece] == node and bracket.label is some(label) and label.role == role
+      }
+    }
+  }
+
   brackets = sentence.brackets
-  (owners, labels) = find_owners(brackets)
-  order = inner_first(brackets, owners)
-  var node_of = Map<Size, Size>()
-  for at, bracket in order { node_of[bracket] = sentence.words.size + at }
+  word_count = sentence.words.size
+  owners = find_owners(brackets)
+  labels = merge_labels(brackets, owners)
+  Turns { order, places, .. } = inner_first(brackets, owners)
+  node_of = List<Size>.filled_by(brackets.size, at => word_count + places[owners[at]])
+  var nodes = List.filled_by(word_count + order.size, at => if at < word_count {
+    holder = sentence.holders[at]
+    Node {
+      label: Label { kind: word_kind },
+      offset: brackets[holder].offset,
+      parent: node_of[holder],
+      first: at,
+      last: at,
+    }
+  } else {
+    owner = order[at - word_count]
+    Node {
+      label: labels[owner],
+      offset: brackets[owner].offset,
+      parent: brackets[owner].outer.map(outer => node_of[outer]),
+    }
+  })
 
-  var nodes = List<Node>()
-  for at, holder in sentence.holders {
-    offset = brackets[holder].offset
-    parent = node_of[owners[holder]]
-    nodes.push(Node { label: Label { kind: word_kind }, offset, parent, first: at, last: at })
-  }
+  gather_members(edit nodes, word_count)
+  Joined { nodes, node_of }
+}
 
-  for bracket in order {
-    parent = brackets[bracket].outer.map(outer => node_of[owners[outer]])
-    nodes.push(Node { label: labels[bracket], offset: brackets[bracket].offset, parent })
-  }
+spec fn agrees(piece: Label, whole: Label) -> Bool {
+  piece.kind == whole.kind and (piece.role is none or piece.role == whole.role)
+}
 
-  gather_members(edit nodes, sentence.words.size)
-  nodes
+spec fn are_owners(brackets: [Bracket], owners: [Size]) -> Bool {
+  owners.size == brackets.size
+    and (every at, owner in owners {
+      owner < brackets.size
+        and brackets[owner].label is not none
+        and are_one_phrase(brackets, at, owner)
+    })
+    and every one, owner in owners {
+      every other, other_owner in owners {
+        if are_one_phrase(brackets, one, other) { owner == other_owner }
+      }
+    }
 }
 
 // A phrase is owned by its first labeled bracket, and belongs wherever that one stands. Returns
-// each bracket's owner, and each owner's label.
-fn find_owners(brackets: [notation.Bracket]) -> (List<Size>, Map<Size, Label>) {
+// each bracket's owner.
+fn find_owners(brackets: [Bracket]) -> List<Size> {
+  proved require are_nested(brackets)
+  claim if succeeds { are_owners(brackets, result) }
+
   var owner_of_tag = Map<Text, Size>(), uses = Map<Text, Int>(), problems = List<Problem>()
   for at, bracket in brackets {
+    invariant every name, owner in owner_of_tag {
+      owner < at and brackets[owner].tag == name and brackets[owner].label is not none
+    }
+
     tag = bracket.tag else continue
     uses.increment(tag)
     if bracket.label is not none and not owner_of_tag.has(tag) { owner_of_tag[tag] = at }
@@ -72,20 +206,34 @@ fn find_owners(brackets: [notation.Bracket]) -> (List<Size>, Map<Size, Label>) {
   }
 
   refuse_if_any(problems)
-  owners = List<Size>.filled_by(brackets.size, at => if brackets[at].tag is some(tag) {
+  List<Size>.filled_by(brackets.size, at => if brackets[at].tag is some(tag) {
     owner_of_tag[tag]
   } else {
     at
   })
-
-  (owners, merge_labels(brackets, owners))
 }
 
 // Several pieces may have a label, so long as they agree on what the phrase is and where it
 // belongs.
-fn merge_labels(brackets: [notation.Bracket], owners: [Size]) -> Map<Size, Label> {
+fn merge_labels(brackets: [Bracket], owners: [Size]) -> Map<Size, Label> {
+  proved require are_nested(brackets) and are_owners(brackets, owners)
+  claim if succeeds {
+    every at in 0..brackets.size { is_merged(brackets, owners, result, at) }
+  }
+
+  claim if succeeds { has_given_roles(brackets, owners, result) }
+
   var merged = Map<Size, Label>(), problems = List<Problem>()
   for at, bracket in brackets {
+    invariant every owner, _ in merged {
+      any earlier in 0..at { owners[earlier] == owner }
+    }
+
+    invariant has_given_roles(brackets, owners, merged)
+    invariant if problems.size == 0 {
+      every earlier in 0..at { is_merged(brackets, owners, merged, earlier) }
+    }
+
     label = bracket.label else continue
     edit known = merged.get_or_insert(owners[at], label)
     tag = bracket.tag else continue
@@ -108,67 +256,21 @@ fn merge_labels(brackets: [notation.Bracket], owners: [Size]) -> Map<Size, Label
   merged
 }
 
-fn outer_owner(brackets: [notation.Bracket], owners: [Size], at: Size) -> Size? {
+spec fn is_merged(brackets: [Bracket], owners: [Size], merged: Map<Size, Label>, at: Size) -> Bool {
+  label = brackets[at].label else return true
+  merged.get(owners[at]) is some(whole)
+    and agrees(label, whole)
+    and outer_owner(brackets, owners, at) == outer_owner(brackets, owners, owners[at])
+}
+
+spec fn has_given_roles(brackets: [Bracket], owners: [Size], merged: Map<Size, Label>) -> Bool {
+  every owner, whole in merged {
+    any piece, bracket in brackets {
+      owners[piece] == owner and bracket.label is some(label) and label.role == whole.role
+    }
+  }
+}
+
+fn outer_owner(brackets: [Bracket], owners: [Size], at: Size) -> Size? {
   brackets[at].outer.map(outer => owners[outer])
-}
-
-// Lists the owners so that each phrase comes after those inside it. Tags can put a phrase inside
-// itself, and then its turn never comes.
-fn inner_first(brackets: [notation.Bracket], owners: [Size]) -> List<Size> {
-  var waits_for = List.filled(brackets.size, 0), order = List<Size>()
-  for at, owner in owners {
-    if owner == at and outer_owner(brackets, owners, at) is some(outer) { waits_for[outer] += 1 }
-  }
-
-  for at, owner in owners {
-    if owner == at and waits_for[at] == 0 { order.push(at) }
-  }
-
-  var done = 0
-  while done < order.size {
-    if outer_owner(brackets, owners, order[done]) is some(outer) {
-      waits_for[outer] -= 1
-      if waits_for[outer] == 0 { order.push(outer) }
-    }
-
-    done += 1
-  }
-
-  var problems = List<Problem>()
-  for at, bracket in brackets {
-    if waits_for[at] > 0 and bracket.tag is some(tag) {
-      problems.push(Problem {
-        offset: bracket.offset,
-        message: "the tags put @{tag} inside itself",
-      })
-    }
-  }
-
-  refuse_if_any(problems)
-  order
-}
-
-fn gather_members(edit nodes: List<Node>, word_count: Size) {
-  var members = List.filled(nodes.size, List<Size>()), problems = List<Problem>()
-  for at, node in nodes {
-    if node.parent is some(parent) { members[parent].push(at) }
-  }
-
-  for at in word_count..nodes.size {
-    own = members[at].sorted_by(member => nodes[member].first)
-    [earliest, ..] = own else {
-      problems.push(Problem {
-        offset: nodes[at].offset,
-        message: "[{nodes[at].label.text()}] has no words of its own",
-      })
-
-      continue
-    }
-
-    nodes[at].first = nodes[earliest].first
-    for member in own { nodes[at].last = max(nodes[at].last, nodes[member].last) }
-    nodes[at].members = own
-  }
-
-  refuse_if_any(problems)
 }

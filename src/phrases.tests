@@ -1,7 +1,7 @@
 // Writes the joined phrases as plain brackets, or else the problems.
 fn joined(text: Str) -> Text {
   sentence = notation.parse(text)[0]
-  nodes = join(sentence) catch refusal {
+  nodes = join(sentence).nodes catch refusal {
     return refusal.problems.map(problem => problem.message).join("; ")
   }
 
