@@ -1,6 +1,6 @@
 // Applies the teacher's rules to a sentence.
-import ./choosing { Member, Outcome }
-import ./coordination { Part }
+import ./choosing { Outcome }
+import ./coordination { Part, Standing }
 import ./labels { Label }
 import ./notation { Sentence }
 import ./phrases { Node, Problem }
@@ -38,15 +38,14 @@ pub fn analyze(sentence: Sentence, rules: Rules) -> Analysis {
 
   word_count = sentence.words.size
   nodes = phrases.join(sentence).nodes
-  var seen = nodes.map(node => as_member(node))
-  parts = coordination.find_parts(nodes, rules, edit seen)
-  leads = find_leads(sentence.words, nodes, seen, rules)
+  standings = coordination.find_standings(nodes, rules)
+  leads = find_leads(sentence.words, nodes, standings, rules)
   parents = nodes.filter_map(node => node.parent)
-  hosts = coordination.find_hosts(nodes, parts)
+  hosts = coordination.find_hosts(nodes, word_count, standings)
   linked = tree.link(Shape { word_count, parents, hosts, leads })
   var functions = List.filled_by(word_count, word => {
     top = linked.tops[word]
-    Function { label: nodes[top].label, part: parts[top] }
+    Function { label: nodes[top].label, part: standings[top].part }
   })
 
   for at in word_count..nodes.size {
@@ -58,23 +57,16 @@ pub fn analyze(sentence: Sentence, rules: Rules) -> Analysis {
   Analysis { words: sentence.words, tree: linked, functions }
 }
 
-fn as_member(node: Node) -> Member {
-  Member {
-    kinds: [node.label.kind],
-    roles: if node.label.role is some(role) { [role] } else { [] },
-  }
-}
-
 // Returns the leading member of each node.
-fn find_leads(words: [Word], nodes: [Node], seen: [Member], rules: Rules) -> List<Size> {
+fn find_leads(words: [Word], nodes: [Node], standings: [Standing], rules: Rules) -> List<Size> {
   // It's refused just when some phrase has no leader, and no leader is ever guessed.
   claim succeeds == every at in words.size..nodes.size {
-    decide(nodes[at], words.size, seen, rules) is :leader(_)
+    decide(nodes[at], words.size, standings, rules) is :leader(_)
   }
 
   claim if succeeds {
     every at in words.size..nodes.size {
-      decide(nodes[at], words.size, seen, rules) is :leader(chosen)
+      decide(nodes[at], words.size, standings, rules) is :leader(chosen)
         and result[at] == nodes[at].members[chosen]
     }
   }
@@ -82,7 +74,7 @@ fn find_leads(words: [Word], nodes: [Node], seen: [Member], rules: Rules) -> Lis
   var leads = List<Size>.filled_by(nodes.size, at => at), problems = List<Problem>()
   for at in words.size..nodes.size {
     node = nodes[at]
-    match decide(node, words.size, seen, rules) {
+    match decide(node, words.size, standings, rules) {
       :leader(chosen) => leads[at] = node.members[chosen]
       :tie(choice) => problems.push(report(words, nodes, at, explain_tie(node, rules, choice)))
       :no_match => problems.push(report(words, nodes, at, explain_no_match(node, rules)))
@@ -95,11 +87,12 @@ fn find_leads(words: [Word], nodes: [Node], seen: [Member], rules: Rules) -> Lis
 
 // A bracket around one word needs no rule. One around a single phrase still has to satisfy its rule
 // if it has one, so that a clause with a subject and no verb is reported.
-fn decide(node: Node, word_count: Size, seen: [Member], rules: Rules) -> Outcome {
+fn decide(node: Node, word_count: Size, standings: [Standing], rules: Rules) -> Outcome {
   if node.members is [only] and only < word_count { return :leader(0) }
 
   match rules.by_kind.get(node.label.kind) {
-    some(rule) => choosing.choose(rule.choices, node.members.map(member => seen[member]))
+    some(rule) =>
+      choosing.choose(rule.choices, node.members.map(member => standings[member].seen()))
     none => if node.members.size == 1 { :leader(0) } else { :no_match }
   }
 }
