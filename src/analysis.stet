@@ -2,6 +2,7 @@
 import ./choosing { Outcome }
 import ./coordination { Part, Standing }
 import ./labels { Label }
+import ./meaning { has_leader, is_chosen }
 import ./notation { Sentence }
 import ./phrases { Node, Problem }
 import ./rules { Rules }
@@ -40,7 +41,7 @@ pub fn analyze(sentence: Sentence, rules: Rules) -> Analysis {
   nodes = phrases.join(sentence).nodes
   standings = coordination.find_standings(nodes, rules)
   leads = find_leads(sentence.words, nodes, standings, rules)
-  parents = nodes.filter_map(node => node.parent)
+  parents = List<Size>.filled_by(nodes.size - 1, at => nodes[at].parent else never)
   hosts = coordination.find_hosts(nodes, word_count, standings)
   linked = tree.link(Shape { word_count, parents, hosts, leads })
   var functions = List.filled_by(word_count, word => {
@@ -59,15 +60,19 @@ pub fn analyze(sentence: Sentence, rules: Rules) -> Analysis {
 
 // Returns the leading member of each node.
 fn find_leads(words: [Word], nodes: [Node], standings: [Standing], rules: Rules) -> List<Size> {
-  // It's refused just when some phrase has no leader, and no leader is ever guessed.
-  claim succeeds == every at in words.size..nodes.size {
-    decide(nodes[at], words.size, standings, rules) is :leader(_)
+  proved require phrases.are_phrases(nodes, words.size) and standings.size == nodes.size
+  claim if succeeds {
+    result.size == nodes.size and every word in 0..words.size { result[word] == word }
   }
 
+  // It's refused just when some phrase has no leader, and no leader is ever guessed.
+  claim succeeds
+    == every at in words.size..nodes.size { has_leader(nodes[at], words.size, standings, rules) }
   claim if succeeds {
     every at in words.size..nodes.size {
-      decide(nodes[at], words.size, standings, rules) is :leader(chosen)
-        and result[at] == nodes[at].members[chosen]
+      any chosen, member in nodes[at].members {
+        result[at] == member and is_chosen(nodes[at], words.size, standings, rules, chosen)
+      }
     }
   }
 
@@ -88,6 +93,13 @@ fn find_leads(words: [Word], nodes: [Node], standings: [Standing], rules: Rules)
 // A bracket around one word needs no rule. One around a single phrase still has to satisfy its rule
 // if it has one, so that a clause with a subject and no verb is reported.
 fn decide(node: Node, word_count: Size, standings: [Standing], rules: Rules) -> Outcome {
+  proved require every member in node.members { member < standings.size }
+  claim if result is :leader(chosen) {
+    is_chosen(node, word_count, standings, rules, chosen)
+  } else {
+    not has_leader(node, word_count, standings, rules)
+  }
+
   if node.members is [only] and only < word_count { return :leader(0) }
 
   match rules.by_kind.get(node.label.kind) {

@@ -8,7 +8,7 @@ pub data Shape {
   leads: List<Size>,    // for each node, the member that leads it. A word leads itself.
 }
 
-fn Shape.is_nested(self) -> Bool {
+pub fn Shape.is_nested(self) -> Bool {
   0 < @word_count <= @leads.size
     and @parents.size == @leads.size - 1
     and (every node, parent in @parents { node < parent < @leads.size and parent >= @word_count })
@@ -53,7 +53,7 @@ pub fn Tree.heads_first(self) -> List<Size> {
 }
 
 pub fn link(shape: Shape) -> Tree {
-  require shape.is_nested()
+  proved require shape.is_nested()
   claim result.heads.size == shape.word_count
   claim result.root == leader_of(shape.leads, shape.parents.size)
 

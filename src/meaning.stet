@@ -1,0 +1,50 @@
+// What the teacher's rules mean for a sentence's links, as README.md gives it. Only claims use
+// this.
+import ./choosing { Choice, Pattern }
+import ./coordination { Standing }
+import ./phrases { Node }
+import ./rules { Rules }
+
+pub spec fn fits(standing: Standing, pattern: Pattern) -> Bool {
+  (if pattern.kind is some(kind) {
+    standing.counts_as.kinds.has(kind) or (standing.part != :member and kind == standing.part.name)
+  } else {
+    true
+  }) and if pattern.role is some(role) { standing.counts_as.roles.has(role) } else { true }
+}
+
+// The choice matches this member of the phrase, and settles any tie in its favor.
+pub spec fn picks(choice: Choice, phrase: Node, standings: [Standing], chosen: Int) -> Bool {
+  fits(standings[phrase.members[chosen]], choice.pattern)
+    and every other, member in phrase.members {
+      if other != chosen and fits(standings[member], choice.pattern) {
+        if other < chosen { choice.pick == :last } else { choice.pick == :first }
+      }
+    }
+}
+
+pub spec fn is_passed_over(choice: Choice, phrase: Node, standings: [Standing]) -> Bool {
+  every member in phrase.members { not fits(standings[member], choice.pattern) }
+}
+
+// The rules choose the phrase's member at `chosen` to lead it.
+pub spec fn is_chosen(
+  phrase: Node,
+  word_count: Int,
+  standings: [Standing],
+  rules: Rules,
+  chosen: Int,
+) -> Bool {
+  if not (0 <= chosen < phrase.members.size) { return false }
+  if phrase.members.size == 1 and phrase.members[0] < word_count { return true }
+
+  rule = rules.by_kind.get(phrase.label.kind) else return phrase.members.size == 1
+  any used, choice in rule.choices {
+    picks(choice, phrase, standings, chosen)
+      and every earlier in 0..used { is_passed_over(rule.choices[earlier], phrase, standings) }
+  }
+}
+
+pub spec fn has_leader(phrase: Node, word_count: Int, standings: [Standing], rules: Rules) -> Bool {
+  any chosen in 0..phrase.members.size { is_chosen(phrase, word_count, standings, rules, chosen) }
+}
