@@ -1,12 +1,12 @@
 // Applies the teacher's rules to a sentence.
 import ./choosing { Outcome }
-import ./coordination { Part, Standing }
+import ./coordination { Part, Standing, find_standings }
 import ./labels { Label }
-import ./meaning { has_leader, is_chosen }
+import ./meaning { follows_rules, has_leader, is_chosen, is_linked }
 import ./notation { Sentence }
 import ./phrases { Node, Problem }
 import ./rules { Rules }
-import ./tree { Shape, Tree }
+import ./tree { Shape, Tree, has_tops }
 import ./words { Word }
 
 // What a word does in its sentence.
@@ -37,25 +37,107 @@ pub type Analysis {
 pub fn analyze(sentence: Sentence, rules: Rules) -> Analysis {
   claim if succeeds { result.words == sentence.words }
 
-  word_count = sentence.words.size
-  nodes = phrases.join(sentence).nodes
-  standings = coordination.find_standings(nodes, rules)
-  leads = find_leads(sentence.words, nodes, standings, rules)
-  parents = List<Size>.filled_by(nodes.size - 1, at => nodes[at].parent else never)
-  hosts = coordination.find_hosts(nodes, word_count, standings)
-  linked = tree.link(Shape { word_count, parents, hosts, leads })
-  var functions = List.filled_by(word_count, word => {
-    top = linked.tops[word]
-    Function { label: nodes[top].label, part: standings[top].part }
-  })
+  // It's refused just when its phrases can't be joined, or the rules leave one without a leader.
+  claim if phrases.join(sentence) fails _ { fails }
+  claim if phrases.join(sentence) returns joined
+      and find_standings(joined.nodes, rules) returns standings {
+    succeeds == every at in sentence.words.size..joined.nodes.size {
+      has_leader(joined.nodes[at], sentence.words.size, standings, rules)
+    }
+  }
 
-  for at in word_count..nodes.size {
+  // Its links and roles are the ones that the rules give to the phrases that the tags make.
+  claim if succeeds {
+    nodes = phrases.join(sentence).nodes
+    standings = find_standings(nodes, rules)
+    follows_rules(nodes, standings, rules, result.tree)
+      and are_functions(nodes, standings, rules, result.tree, result.functions)
+  }
+
+  nodes = phrases.join(sentence).nodes
+  standings = find_standings(nodes, rules)
+  linked = link_words(sentence.words, nodes, standings, rules)
+  functions = find_functions(nodes, standings, rules, linked)
+  Analysis { words: sentence.words, tree: linked, functions }
+}
+
+fn link_words(words: [Word], nodes: [Node], standings: [Standing], rules: Rules) -> Tree {
+  proved require phrases.are_phrases(nodes, words.size) and standings.size == nodes.size
+  claim succeeds
+    == every at in words.size..nodes.size { has_leader(nodes[at], words.size, standings, rules) }
+  claim if succeeds {
+    result.heads.size == words.size
+      and follows_rules(nodes, standings, rules, result)
+      and has_tops(result)
+  }
+
+  leads = find_leads(words, nodes, standings, rules)
+  parents = List<Size>.filled_by(nodes.size - 1, at => nodes[at].parent else never)
+  hosts = coordination.find_hosts(nodes, words.size, standings)
+  shape = Shape { word_count: words.size, parents, hosts, leads }
+  linked = tree.link(shape)
+  prove every at in words.size..nodes.size {
+    is_linked(nodes, standings, rules, linked, at, shape.leads[at])
+  }
+
+  linked
+}
+
+// A word has the label and the part of the largest node that it leads.
+spec fn are_functions(
+  nodes: [Node],
+  standings: [Standing],
+  rules: Rules,
+  linked: Tree,
+  functions: [Function],
+) -> Bool {
+  has_tops(linked) and functions.size == linked.tops.size and every word, top in linked.tops {
+    functions[word].label == nodes[top].label
+      and functions[word].part == standings[top].part
+      and functions[word].leads_clause
+        == leads_clause_before(nodes, rules, linked, word, nodes.size)
+  }
+}
+
+spec fn leads_clause_before(
+  nodes: [Node],
+  rules: Rules,
+  linked: Tree,
+  word: Int,
+  end: Int,
+) -> Bool {
+  any at in linked.heads.size..end {
+    linked.leaders[at] == word
+      and rules.by_kind.get(nodes[at].label.kind) is some(rule)
+      and rule.form == :clause
+  }
+}
+
+fn find_functions(
+  nodes: [Node],
+  standings: [Standing],
+  rules: Rules,
+  linked: Tree,
+) -> List<Function> {
+  proved require has_tops(linked) and linked.leaders.size == nodes.size == standings.size
+  claim are_functions(nodes, standings, rules, linked, result)
+
+  var functions =
+    linked.tops.map(top => Function { label: nodes[top].label, part: standings[top].part })
+  for at in functions.size..nodes.size {
+    invariant functions.size == linked.tops.size
+    invariant every word, top in linked.tops {
+      functions[word].label == nodes[top].label
+        and functions[word].part == standings[top].part
+        and functions[word].leads_clause == leads_clause_before(nodes, rules, linked, word, at)
+    }
+
     if rules.by_kind.get(nodes[at].label.kind) is some(rule) and rule.form == :clause {
       functions[linked.leaders[at]].leads_clause = true
     }
   }
 
-  Analysis { words: sentence.words, tree: linked, functions }
+  functions
 }
 
 // Returns the leading member of each node.

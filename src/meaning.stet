@@ -1,9 +1,10 @@
 // What the teacher's rules mean for a sentence's links, as README.md gives it. Only claims use
 // this.
 import ./choosing { Choice, Pattern }
-import ./coordination { Standing }
+import ./coordination { Standing, hangs_on }
 import ./phrases { Node }
 import ./rules { Rules }
+import ./tree { Tree }
 
 pub spec fn fits(standing: Standing, pattern: Pattern) -> Bool {
   (if pattern.kind is some(kind) {
@@ -47,4 +48,44 @@ pub spec fn is_chosen(
 
 pub spec fn has_leader(phrase: Node, word_count: Int, standings: [Standing], rules: Rules) -> Bool {
   any chosen in 0..phrase.members.size { is_chosen(phrase, word_count, standings, rules, chosen) }
+}
+
+// `lead` is the member that the rules choose. Its leading word leads the phrase, and each other
+// member's depends on that, or on its conjunct's if it's a conjunction.
+pub spec fn is_linked(
+  nodes: [Node],
+  standings: [Standing],
+  rules: Rules,
+  linked: Tree,
+  phrase: Int,
+  lead: Int,
+) -> Bool {
+  word_count = linked.heads.size
+  members = nodes[phrase].members
+  (any chosen, member in members {
+    member == lead and is_chosen(nodes[phrase], word_count, standings, rules, chosen)
+  })
+    and linked.leaders[phrase] == linked.leaders[lead]
+    and every member in members {
+      member == lead or any host, leader in linked.leaders {
+        hangs_on(nodes, word_count, standings, member, host)
+          and linked.heads[linked.leaders[member]] == leader
+      }
+    }
+}
+
+// Every link is one that the rules give.
+pub spec fn follows_rules(
+  nodes: [Node],
+  standings: [Standing],
+  rules: Rules,
+  linked: Tree,
+) -> Bool {
+  word_count = linked.heads.size
+  linked.leaders.size == nodes.size
+    and (every word in 0..word_count { linked.leaders[word] == word })
+    and linked.root == linked.leaders[nodes.size - 1]
+    and every phrase in word_count..nodes.size {
+      any lead in 0..phrase { is_linked(nodes, standings, rules, linked, phrase, lead) }
+    }
 }

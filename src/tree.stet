@@ -45,6 +45,13 @@ pub type Tree {
     if head is some(next) { next < @heads.size and @ranks[next] < @ranks[word] }
   }
 
+// Each word's top is the largest node that it leads.
+pub spec fn has_tops(tree: Tree) -> Bool {
+  tree.tops.size == tree.heads.size
+    and (every word, top in tree.tops { top < tree.leaders.size and tree.leaders[top] == word })
+    and every node, leader in tree.leaders { leader < tree.tops.size and node <= tree.tops[leader] }
+}
+
 // Lists the words so that each comes after the word that it depends on.
 pub fn Tree.heads_first(self) -> List<Size> {
   var order = List<Size>.filled_by(@heads.size, word => word)
@@ -64,6 +71,16 @@ pub fn link(shape: Shape) -> Tree {
         and head == leader_of(shape.leads, shape.hosts[node])
     }
   }
+
+  // A word leads itself, and a phrase is led by the word that leads its leading member.
+  claim result.leaders.size == shape.leads.size
+  claim every node, leader in result.leaders {
+    leader == leader_of(shape.leads, node)
+      and leader < shape.word_count
+      and leader == if node < shape.word_count { node } else { result.leaders[shape.leads[node]] }
+  }
+
+  claim has_tops(result)
 
   tops = find_tops(shape)
   leaders = find_leaders(shape, tops)
