@@ -1,0 +1,240 @@
+// Draws phrases with coordination, roles and any amount of interruption, writes them as brackets,
+// and works out their links from README.md alone.
+import ./grading
+import ./links
+import ./phrases
+import ./samples { analyzed }
+
+type Few<T> = List<T> where it.size <= 7
+type Role = subject | object
+type PhraseKind = clause | nominal | coordination
+type WordKind = bare | noun | verb | conjunction
+type Style = first_conjunct | last_conjunct | last_conjunction
+
+table Spelling | typed: Str | shown: Str {
+  plain        | "ω"        | "ω"
+  with_comma   | "ω,"       | "ω,"
+  quoted       | "« ω » ·"  | "«ω»·"
+  escaped      | `\[ω\]\*`  | "[ω]*"
+  supplied     | "*ω"       | "(supplied: ω)"
+}
+
+data DrawnPhrase { outer: u8, kind: PhraseKind, role: Role? }
+data DrawnWord { outer: u8, kind: WordKind, role: Role?, spelling: Spelling }
+data Drawing { root: PhraseKind, phrases: Few<DrawnPhrase>, words: Few<DrawnWord> }
+
+// The words come first, and then the whole sentence and the other phrases.
+data Item { kind: Text, role: Text?, outer: Int? }
+data Model { spellings: List<Spelling>, items: List<Item>, style: Style }
+
+fn model_of(drawing: Drawing, style: Style) -> Model {
+  words = drawing.words + [DrawnWord { outer: 1, kind: :verb, role: none, spelling: :plain }]
+  var items = words.map(word => Item {
+    kind: ["word", "N", "V", "Conj"][Int(word.kind)],
+    role: if word.kind == :bare { none } else { word.role?.name },
+    outer: words.size + Int(word.outer) % (drawing.phrases.size + 1),
+  })
+
+  for at, phrase in [DrawnPhrase { outer: 0, kind: drawing.root, role: none }] + drawing.phrases {
+    items.push(Item {
+      kind: ["S", "NP", "Coord"][Int(phrase.kind)],
+      role: phrase.role?.name,
+      outer: if at == 0 { none } else { words.size + Int(phrase.outer) % at },
+    })
+  }
+
+  Model { spellings: words.map(word => word.spelling), items, style }
+}
+
+fn indexes(count: Int) -> List<Int> { List<Int>.filled_by(count, at => at) }
+
+// The phrases around an item, from the outermost, and then the item.
+fn Model.path(self, item: Int) -> List<Int> {
+  if @items[item].outer is some(outer) { @path(outer) + [item] } else { [item] }
+}
+
+fn Model.words_in(self, item: Int) -> List<Int> {
+  indexes(@spellings.size).filter(word => @path(word).has(item))
+}
+
+// A phrase that was drawn with no words isn't written, so it's no member.
+fn Model.members(self, phrase: Int) -> List<Int> {
+  indexes(@items.size)
+    .filter(item => @items[item].outer == phrase and not @words_in(item).is_empty())
+    .sorted_by(item => @words_in(item)[0])
+}
+
+fn Model.label(self, item: Int) -> Text {
+  if @items[item].role is some(role) { "{@items[item].kind}:{role}" } else { @items[item].kind }
+}
+
+// An interrupted phrase has a tag. Its later pieces repeat its label, or else have just the tag.
+fn Model.brackets(self, repeats_labels: Bool) -> Text {
+  var text = "", open = List<Int>()
+  for word, spelling in @spellings {
+    path = @path(word)
+    while not path.starts_with(open) {
+      _ = open.pop()
+      text += "]"
+    }
+
+    for phrase in path[open.size..path.size - 1] {
+      inside = @words_in(phrase)
+      is_whole = inside[inside.size - 1] - inside[0] < inside.size
+      label = if inside[0] == word or repeats_labels { @label(phrase) } else { "" }
+      text += if is_whole { " [{label}" } else { " [{label}@{phrase}" }
+      open.push(phrase)
+    }
+
+    is_bare = @items[word].kind == "word"
+    text += if is_bare { " {spelling.typed}" } else { " [{@label(word)} {spelling.typed}]" }
+  }
+
+  text + "]".repeat(open.size)
+}
+
+fn Model.rules(self) -> Text {
+  """
+    clause S led by V, first :subject, last word, first S
+    phrase NP led by last N:object, first N, last NP, first word, last V
+    coordination Coord joined by Conj, word led by {@style.name.replace("_", " ")}, first conjunct
+    """
+}
+
+fn Model.part(self, item: Int) -> Text {
+  outer = @items[item].outer else return ""
+  if @items[outer].kind != "Coord" { return "" }
+  if @items[item].kind is "Conj" | "word" { "conjunction" } else { "conjunct" }
+}
+
+fn Model.in_part(self, phrase: Int, part: Str) -> List<Int> {
+  @members(phrase).filter(member => @part(member) == part)
+}
+
+fn Model.is_a(self, item: Int, kind: Str) -> Bool {
+  @items[item].kind == kind
+    or (@in_part(item, "conjunct").first() is some(first) and @is_a(first, kind))
+}
+
+fn Model.of_kind(self, phrase: Int, kind: Str) -> List<Int> {
+  @members(phrase).filter(member => @is_a(member, kind))
+}
+
+// The member that leads a phrase by the rules above.
+fn Model.lead(self, phrase: Int) -> Int? {
+  members = @members(phrase)
+  if members is [only] and only < @spellings.size and @items[only].kind == "word" { return only }
+
+  match @items[phrase].kind {
+    "S" if @of_kind(phrase, "V").size > 1 => none
+    "S" => @of_kind(phrase, "V").first()
+      else members.first_where(member => @items[member].role == "subject")
+      else @of_kind(phrase, "word").last()
+      else @of_kind(phrase, "S").first()
+    "NP" => @of_kind(phrase, "N").last_where(member => @items[member].role == "object")
+      else @of_kind(phrase, "N").first()
+      else @of_kind(phrase, "NP").last()
+      else @of_kind(phrase, "word").first()
+      else @of_kind(phrase, "V").last()
+    else => match @style {
+      :first_conjunct => @in_part(phrase, "conjunct").first()
+      :last_conjunct => @in_part(phrase, "conjunct").last()
+      :last_conjunction =>
+        @in_part(phrase, "conjunction").last() else @in_part(phrase, "conjunct").first()
+    }
+  }
+}
+
+fn Model.undecided(self) -> Int {
+  indexes(@items.size).count(item => not @members(item).is_empty() and @lead(item) is none)
+}
+
+fn Model.leader(self, item: Int) -> Int {
+  if item < @spellings.size { item } else { @leader(@lead(item) else panic("it's decided")) }
+}
+
+fn Model.top(self, word: Int) -> Int {
+  @path(word).first_where(item => @leader(item) == word) else panic("a word leads itself")
+}
+
+fn Model.head(self, word: Int) -> Int? {
+  top = @top(word)
+  phrase = try @items[top].outer
+  conjuncts = @in_part(phrase, "conjunct")
+  if @part(top) != "conjunction" or conjuncts.is_empty() { return @leader(phrase) }
+
+  for later in word + 1..@spellings.size {
+    if conjuncts.first_where(conjunct => @path(later).has(conjunct)) is some(next) {
+      return @leader(next)
+    }
+  }
+
+  @leader(conjuncts[conjuncts.size - 1])
+}
+
+fn Model.name(self, word: Int) -> Text {
+  is_supplied = @spellings[word] == :supplied
+  count = @spellings[..word + 1].count(spelling => (spelling == :supplied) == is_supplied)
+  "{if is_supplied { "s" } else { "" }}{count} {@spellings[word].shown}"
+}
+
+fn Model.row(self, word: Int) -> Text {
+  link = if @head(word) is some(head) { "→ {@name(head)}" } else { "root" }
+  function =
+    [@part(@top(word)), @items[@top(word)].role else ""].filter(part => part != "").join(":")
+  "{@name(word)} {link} {function}".trim()
+}
+
+test "the links and roles are the ones that the rules give" (drawing: Drawing, style: Style) {
+  model = model_of(drawing, style)
+  found = analyzed(
+    model.brackets(each(false, true)),
+    model.rules(),
+  ) catch phrases.Refusal(refusal) {
+    expect refusal.problems.size == model.undecided()
+    expect refusal.problems.all(problem => problem.message.starts_with("no leading word"))
+    return
+  }
+
+  expect model.undecided() == 0
+  expect links.text(found).lines().map(line => line.words().list().join(" "))
+    == indexes(model.spellings.size).map(word => model.row(word))
+}
+
+test "a grade shows just the words whose head, coordination or role differs" (
+  drawing: Drawing,
+  style: Style,
+  shift: u8,
+  role: Role?,
+) {
+  written = drawing.words.filter(word => word.spelling != :supplied)
+  hers = model_of(Drawing { ..drawing, words: written }, style)
+  moved =
+    written.map(word => DrawnWord { ..word, outer: word.outer +% shift, role, spelling: :plain })
+  theirs = model_of(Drawing { ..drawing, words: moved }, style)
+  if hers.undecided() + theirs.undecided() > 0 { return }
+
+  var expected = grading.Score { links: hers.spellings.size }, shown = List<Int?>()
+  for word in indexes(hers.spellings.size) {
+    (her_top, their_top) = (hers.top(word), theirs.top(word))
+    if hers.head(word) != theirs.head(word)
+        or (hers.part(her_top) == "conjunct") != (theirs.part(their_top) == "conjunct") {
+      shown.push(word + 1)
+      continue
+    }
+
+    expected.agreed += 1
+    if hers.items[her_top].role is some(wanted) and theirs.items[their_top].role != wanted {
+      expected.other_roles += 1
+      shown.push(word + 1)
+    }
+  }
+
+  (score, differences) = grading.grade(
+    analyzed(hers.brackets(true), hers.rules()),
+    analyzed(theirs.brackets(false), hers.rules()),
+  )
+  expect score == expected
+  expect differences.lines().filter_map(line => line.words().first()?.to_int()).map(id => some(id))
+    == shown
+}
