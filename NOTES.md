@@ -8,6 +8,9 @@ SPEC.md is a brief, so these were decided without the teacher. README.md has the
   on a guess. The file's other sentences are still printed.
 - **Should the program supply a missing verb by itself?** It doesn't. She writes the implied word,
   and a clause without one is reported if her rule asks for a verb.
+- **Should the links inside a misplaced phrase of supplied words earn credit?** They do, as with
+  `[NP *τοῦ [N *θεοῦ]]` on the wrong noun. Since spelling can't decide that, a phrase of other
+  supplied words with the same links earns it too. The alternative is that neither does.
 
 ## Rules that must always hold
 1. Every word that I wrote appears exactly once, spelled as I wrote it and at its original position.
@@ -17,6 +20,8 @@ SPEC.md is a brief, so these were decided without the teacher. README.md has the
 5. The pieces that a tag joins count as one phrase, whatever stands between them.
 6. A student is judged by the links alone: other brackets that give my links are right, and a word
    that depends on something else is always shown.
+7. How a supplied word is spelled never changes how many links agree, and nor does where it's typed,
+   so long as its links stay the same.
 
 ## Other rules that a user would notice
 - Punctuation that stands alone isn't a word. It joins the written word before it, or the next one
@@ -32,5 +37,11 @@ SPEC.md is a brief, so these were decided without the teacher. README.md has the
   A sentence that's miscopied, missing or reported earns none of its links.
 - A sentence that only the student has, or that's reported in the teacher's file, is named and left
   out of the score.
-- A supplied word is compared by its links, and not by its spelling or where it was typed. One that
-  only the student supplies counts as one more link, which doesn't agree.
+- Supplied words are paired with the student's by their links. Where the links leave a choice, roles
+  decide, then spelling, then the order in which they were typed.
+- A supplied word that only the student has counts as one more link, which doesn't agree. So spelling
+  can change the total: a misplaced supplied word is one mistake if it's spelled as the teacher's
+  (3 of 4), and two if it isn't, one missing and one extra (3 of 5). It can also change which words
+  and roles are shown.
+- A misplaced phrase of several supplied words is one mistake however it's spelled, and the links
+  inside it still count.

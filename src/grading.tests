@@ -53,3 +53,33 @@ test "a supplied word that only one of them has is a difference" {
 }
 
 expect Score { agreed: 1200, links: 1300 }.text() == "1,200 of 1,300 links agree"
+
+test "the order of supplied siblings doesn't change the score" {
+  (short, tall) = ("*a", "[NP *b [N *c]]")
+  hers = each("[S [V ἦν] {short} {tall}]", "[S [V ἦν] {tall} {short}]")
+  expect graded(hers, "[S [V ἦν] [NP *b *d [N *c]]]")[0] == "3 of 5 links agree"
+
+  (one, other) = ("[NP [Adj:x *] [N *]]", "[NP [Adj:y *] [N *]]")
+  expect graded("[S [V ἦν] {one} {other}]", "[S [V ἦν] {other} {one}]") == ["5 of 5 links agree"]
+}
+
+test "a misplaced supplied word is one mistake if it's spelled alike, and two if not" {
+  hers = "[S [V ἦν] [NP [N λόγος] *θεοῦ] φῶς]"
+  expect graded(hers, "[S [V ἦν] [N λόγος] [NP [N φῶς] *θεοῦ]]")[0] == "3 of 4 links agree"
+  expect graded(hers, "[S [V ἦν] [N λόγος] [NP [N φῶς] *αὐτοῦ]]")[0] == "3 of 5 links agree"
+}
+
+test "the links inside a misplaced supplied phrase agree however it's spelled" {
+  expect graded(
+    "[S [V ἦν] [NP [N λόγος] [NP *τοῦ *θεοῦ]] φῶς]",
+    "[S [V ἦν] [N λόγος] [NP [N φῶς] [NP *τοῦ *{each("θεοῦ", "κυρίου")}]]]",
+  )[0] == "4 of 5 links agree"
+}
+
+test "spelling tells supplied siblings apart where their links don't" {
+  expect graded("[S [V ἦν] *a *b α]", "[S [V ἦν] *b [NP *a α]]") == [
+    "3 of 4 links agree",
+    "      word           teacher  student",
+    "  s1  (supplied: a)  → 1 ἦν   → 2 α",
+  ]
+}

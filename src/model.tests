@@ -1,5 +1,6 @@
 // Draws a tree of links with any amount of crossing, writes it as brackets, and expects the same
 // tree back. Nothing here shares code with the linking.
+import ./analysis { Analysis }
 import ./grading
 import ./links
 import ./outline
@@ -125,13 +126,12 @@ test "the score counts the words that have the same head" (draws: Few<Draw>, shi
     == wrong.map(at => some(at + 1))
 }
 
-test "moving and respelling the supplied words costs nothing" (draws: Few<Draw>) {
-  moved = draws.map(draw => Draw {
-    ..draw,
-    place: if draw.is_supplied { ~draw.place } else { draw.place },
-  })
+fn with_supplied_moved(draws: [Draw]) -> List<Draw> {
+  draws.map(draw => Draw { ..draw, place: if draw.is_supplied { ~draw.place } else { draw.place } })
+}
 
-  respelled = brackets(model_of(moved), false).replace("*ω", "*ψ")
+test "moving and respelling the supplied words costs nothing" (draws: Few<Draw>) {
+  respelled = brackets(model_of(with_supplied_moved(draws)), false).replace("*ω", "*ψ")
   (score, _) = grading.grade(
     analyzed(brackets(model_of(draws), true), model_rules),
     analyzed(respelled, model_rules),
@@ -169,4 +169,48 @@ test "any markup is either reported or gives one tree" (steps: List<Step>) {
   expect found.tree.heads.count(head => head is none) == 1
   expect outline.text(found, each(outline.Detail.all)).count("α") == written
   expect grading.grade(found, found).0.is_perfect()
+}
+
+// The second tree has the same written words as the first, and its own supplied ones.
+fn other_tree(draws: [Draw], extras: [Draw], shift: u8) -> List<Draw> {
+  draws.map(draw => Draw {
+    ..draw,
+    head: if draw.is_clause { draw.head +% shift } else { draw.head },
+  }) + extras.map(draw => Draw { ..draw, is_supplied: true })
+}
+
+// Writes a drawn tree with all of its written words alike, and its supplied ones from a short list.
+fn analysis_of(draws: [Draw], spellings: [u8] = []) -> Analysis {
+  var model = model_of(draws)
+  for at, edit word in model {
+    word.spelling = if word.is_supplied and at < spellings.size {
+      "ψ{spellings[at] % 4}"
+    } else {
+      "ω"
+    }
+  }
+
+  analyzed(brackets(model, false), model_rules)
+}
+
+test "where the supplied words are typed doesn't change a wrong answer's score either" (
+  draws: Few<Draw>,
+  extras: Few<Draw>,
+  shift: u8,
+) {
+  theirs = other_tree(draws, extras, shift)
+  (score, _) = grading.grade(analysis_of(draws), analysis_of(theirs))
+  expect grading.grade(analysis_of(draws), analysis_of(with_supplied_moved(theirs))).0 == score
+  expect grading.grade(analysis_of(with_supplied_moved(draws)), analysis_of(theirs)).0 == score
+}
+
+test "spelling never changes how many links agree" (
+  draws: Few<Draw>,
+  extras: Few<Draw>,
+  shift: u8,
+  spellings: ([u8; 13], [u8; 25]),
+) {
+  theirs = other_tree(draws, extras, shift)
+  expect grading.grade(analysis_of(draws, spellings.0), analysis_of(theirs, spellings.1)).0.agreed
+    == grading.grade(analysis_of(draws), analysis_of(theirs)).0.agreed
 }

@@ -1,6 +1,7 @@
 // Works out which of a student's words is which of the teacher's. Written words pair by position.
 // A supplied word has no position and its spelling is a guess, so it pairs by its links.
 import ./analysis { Analysis }
+import ./likeness { Free, trait_count }
 import ./words { Word }
 
 // The first position at which the two texts differ, and the word that each has there.
@@ -36,7 +37,8 @@ pub fn pair(teacher: Analysis, student: Analysis) -> Pairs {
   pair_by_dependents(edit pairs, teacher, student, written)
   pair_by_heads(edit pairs, teacher, student)
 
-  // What's left is linked differently. One that's spelled alike is then one mistake, and not two.
+  // What's left can't agree with anything. One that's spelled alike is then one mistake, and not
+  // two.
   pair_alike(
     edit pairs,
     unpaired(pairs.to_student),
@@ -98,73 +100,58 @@ fn pair_by_dependents(
   }
 }
 
-// Pairs the supplied words that hang on paired heads, such as an implied subject. Where a head has
-// several, the most alike go first.
+// Pairs the supplied words that hang on paired heads, such as an implied subject. Then it pairs
+// misplaced phrases that are all supplied, so that the links inside them still count.
 fn pair_by_heads(edit pairs: Pairs, teacher: Analysis, student: Analysis) {
   _ = pairs.add(teacher.tree.root, student.tree.root)
-  her_dependents = free_dependents(teacher, pairs.to_student)
-  their_dependents = free_dependents(student, pairs.to_teacher)
-  var known_shapes = Map<List<(Size, Bool)>, Size>()
-  her_shapes = number_shapes(teacher, her_dependents, edit known_shapes)
-  their_shapes = number_shapes(student, their_dependents, edit known_shapes)
-  for head in teacher.tree.heads_first() {
-    hers = her_dependents.get(head) else continue
-    their_head = pairs.to_student[head] else continue
-    theirs = their_dependents.get(their_head) else continue
-    for count in reverse 0..=trait_count {
-      pair_alike(
-        edit pairs,
-        hers,
-        theirs,
-        word => traits(teacher, her_shapes, word)[..count].join(" "),
-        word => traits(student, their_shapes, word)[..count].join(" "),
-      )
+  if not pairs.has_free_on_both_sides() { return }
+
+  (hers, theirs) = likeness.describe(teacher, pairs.to_student, student, pairs.to_teacher)
+  var heads = List<Size>.filled_by(pairs.to_student.size, word => word)
+  var her_strays: List<Size> = [teacher.tree.root], their_strays: List<Size> = [student.tree.root]
+  heads.retain(word => pairs.to_student[word] is not none)
+  while not heads.is_empty() {
+    while heads.pop() is some(head) {
+      their_head = pairs.to_student[head] else panic("only paired words are listed")
+      (her_words, their_words) = (hers.dependents[head][..], theirs.dependents[their_head][..])
+      heads.append(pair_most_alike(edit pairs, hers, her_words, theirs, their_words))
+      her_strays.extend(her_words)
+      their_strays.extend(their_words)
     }
+
+    her_strays.retain(word => pairs.to_student[word] is none and hers.has_dependents(word))
+    their_strays.retain(word => pairs.to_teacher[word] is none and theirs.has_dependents(word))
+    heads = pair_most_alike(edit pairs, hers, her_strays, theirs, their_strays)
   }
 }
 
-fn free_dependents(found: Analysis, counterparts: [Size?]) -> Map<Size, List<Size>> {
-  var dependents = Map<Size, List<Size>>()
-  for word in unpaired(counterparts) {
-    if found.tree.heads[word] is some(head) { dependents.get_or_insert(head, []).push(word) }
-  }
-
-  dependents
+fn Pairs.has_free_on_both_sides(self) -> Bool {
+  @to_student.any(paired => paired is none) and @to_teacher.any(paired => paired is none)
 }
 
-// Gives two words the same number if the free words below them are linked alike, in any order.
-fn number_shapes(
-  found: Analysis,
-  dependents: Map<Size, List<Size>>,
-  edit known: Map<List<(Size, Bool)>, Size>,
+// Pairs as many of the words as it can, the most alike first and then the tallest. Returns the
+// teacher's words that it paired.
+fn pair_most_alike(
+  edit pairs: Pairs,
+  hers: Free,
+  her_words: [Size],
+  theirs: Free,
+  their_words: [Size],
 ) -> List<Size> {
-  var shapes = List<Size>.filled(found.words.size, 0)
-  for word in reverse found.tree.heads_first() {
-    var below = List<(Size, Bool)>()
-    if dependents.get(word) is some(free) {
-      below = free
-        .map(dependent => (shapes[dependent], found.functions[dependent].is_conjunct()))
-        .sorted()
-    }
+  if her_words.is_empty() or their_words.is_empty() { return [] }
 
-    next = known.size
-    shapes[word] = known.get_or_insert(below, next)
+  (her_order, their_order) = (hers.tallest_first(her_words), theirs.tallest_first(their_words))
+  for count in reverse 0..=trait_count {
+    pair_alike(
+      edit pairs,
+      her_order,
+      their_order,
+      word => hers.traits(word)[..count].join(" "),
+      word => theirs.traits(word)[..count].join(" "),
+    )
   }
 
-  shapes
-}
-
-const trait_count = 4
-
-// What tells supplied siblings apart, from the most telling to the least.
-fn traits(found: Analysis, shapes: [Size], word: Size) -> [Text; trait_count] {
-  function = found.functions[word]
-  [
-    "{shapes[word]}",
-    "{function.is_conjunct()}",
-    function.label.role else "",
-    found.words[word].key(),
-  ]
+  her_words.filter(word => pairs.to_student[word] is not none)
 }
 
 // Pairs the free words that have the same key, in order.
