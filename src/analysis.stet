@@ -32,6 +32,7 @@ pub type Analysis {
   pub readonly functions: List<Function>,
 }
   claim @tree.heads.size == @words.size and @functions.size == @words.size
+  claim words.are_numbered(@words)
 
 // Fails with a phrases.Refusal that has every phrase for which the rules can't choose.
 pub fn analyze(sentence: Sentence, rules: Rules) -> Analysis {

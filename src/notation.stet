@@ -23,6 +23,7 @@ pub type Sentence {
   pub readonly brackets: List<Bracket>,  // in the order that they open
 }
   claim 0 < @words.size == @holders.size and every holder in @holders { holder < @brackets.size }
+  claim words.are_numbered(@words)
   claim are_nested(@brackets)
 
 // The first bracket holds the whole sentence, and each other one stands in an earlier one.

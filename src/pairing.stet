@@ -2,7 +2,7 @@
 // A supplied word has no position and its spelling is a guess, so it pairs by its links.
 import ./analysis { Analysis }
 import ./likeness { Free, trait_count }
-import ./words { Word }
+import ./words { Word, are_numbered }
 
 // The first position at which the two texts differ, and the word that each has there.
 pub data OtherText { position: Size, teacher: Text?, student: Text? }
@@ -25,16 +25,45 @@ fn Pairs.add(edit self, hers: Size, theirs: Size) -> Bool {
   true
 }
 
+// A written word's counterpart is the written word at the same position.
+spec fn pairs_by_position(words: [Word], others: [Word], counterparts: [Size?]) -> Bool {
+  counterparts.size == words.size and every at, word in words {
+    if word.origin == :written {
+      counterparts[at] is some(other)
+        and other < others.size
+        and others[other].origin == :written
+        and others[other].number == word.number
+    }
+  }
+}
+
+// No pair has been undone.
+spec fn Pairs.keeps(self, earlier: Pairs) -> Bool {
+  @to_student.size == earlier.to_student.size
+    and @to_teacher.size == earlier.to_teacher.size
+    and every hers, paired in earlier.to_student { paired is none or @to_student[hers] == paired }
+}
+
 pub fn pair(teacher: Analysis, student: Analysis) -> Pairs {
-  var pairs = Pairs {
-    to_student: List<Size?>.filled(teacher.words.size, none),
-    to_teacher: List<Size?>.filled(student.words.size, none),
+  claim if succeeds {
+    pairs_by_position(teacher.words, student.words, result.to_student)
+      and pairs_by_position(student.words, teacher.words, result.to_teacher)
   }
 
-  written = match_written(teacher.words, student.words)
-  for (hers, theirs) in written { _ = pairs.add(hers, theirs) }
+  // The words at each position are the same, but for punctuation, case and how accents are encoded.
+  claim if succeeds {
+    every hers, word in teacher.words {
+      if word.origin == :written and result.to_student[hers] is some(theirs) {
+        word.key() == student.words[theirs].key()
+      }
+    }
+  }
 
-  pair_by_dependents(edit pairs, teacher, student, written)
+  hers = written_words(teacher.words)
+  theirs = written_words(student.words)
+  check_same_text(teacher.words, hers, student.words, theirs)
+  var pairs = pair_in_order(hers, teacher.words.size, theirs, student.words.size)
+  pair_by_dependents(edit pairs, teacher, student)
   pair_by_heads(edit pairs, teacher, student)
 
   // What's left can't agree with anything. One that's spelled alike is then one mistake, and not
@@ -49,9 +78,12 @@ pub fn pair(teacher: Analysis, student: Analysis) -> Pairs {
   pairs
 }
 
-fn match_written(teacher: [Word], student: [Word]) -> List<(Size, Size)> {
-  hers = written_words(teacher)
-  theirs = written_words(student)
+fn check_same_text(teacher: [Word], hers: [Size], student: [Word], theirs: [Size]) {
+  proved require lists_written(teacher, hers) and lists_written(student, theirs)
+  claim succeeds
+    == (hers.size == theirs.size
+      and every at, word in hers { teacher[word].key() == student[theirs[at]].key() })
+
   for at in 0..max(hers.size, theirs.size) {
     if at < hers.size
         and at < theirs.size
@@ -65,12 +97,63 @@ fn match_written(teacher: [Word], student: [Word]) -> List<(Size, Size)> {
       student: theirs.get(at).map(word => student[word].shown()),
     }
   }
+}
 
-  List.filled_by(hers.size, at => (hers[at], theirs[at]))
+// `written` has the index of the word at each position.
+spec fn lists_written(words: [Word], written: [Size]) -> Bool {
+  (every position, at in written {
+    at < words.size and words[at].origin == :written and words[at].number == position + 1
+  })
+    and every at, word in words {
+      if word.origin == :written {
+        1 <= word.number <= written.size and written[word.number - 1] == at
+      }
+    }
 }
 
 fn written_words(words: [Word]) -> List<Size> {
-  List<Size>.filled_by(words.size, at => at).filter(at => words[at].origin == :written)
+  proved require are_numbered(words)
+  claim lists_written(words, result)
+
+  var written = List<Size>()
+  for at, word in words {
+    invariant written.size == words[..at].count(earlier => earlier.origin == :written)
+    invariant lists_written(words[..at], written)
+
+    if word.origin == :written { written.push(at) }
+  }
+
+  written
+}
+
+fn pair_in_order(hers: [Size], her_count: Size, theirs: [Size], their_count: Size) -> Pairs {
+  proved require hers.size == theirs.size
+  proved require every later in 0..hers.size {
+    every earlier in 0..later {
+      hers[earlier] != hers[later] and theirs[earlier] != theirs[later]
+    }
+  }
+
+  claim result.to_student.size == her_count and result.to_teacher.size == their_count
+  claim every at, word in hers { word < her_count and result.to_student[word] == theirs[at] }
+
+  var pairs = Pairs {
+    to_student: List<Size?>.filled(her_count, none),
+    to_teacher: List<Size?>.filled(their_count, none),
+  }
+
+  for at, word in hers {
+    invariant pairs.to_student.size == her_count and pairs.to_teacher.size == their_count
+    invariant every done in 0..at {
+      hers[done] < her_count and pairs.to_student[hers[done]] == theirs[done]
+    }
+
+    invariant every taken, paired in pairs.to_student { paired is none or hers[..at].has(taken) }
+
+    _ = pairs.add(word, theirs[at])
+  }
+
+  pairs
 }
 
 pub fn unpaired(counterparts: [Size?]) -> List<Size> {
@@ -78,13 +161,14 @@ pub fn unpaired(counterparts: [Size?]) -> List<Size> {
 }
 
 // Each pair of words votes for pairing their heads, and the most votes win. New pairs vote in turn.
-fn pair_by_dependents(
-  edit pairs: Pairs,
-  teacher: Analysis,
-  student: Analysis,
-  take written: List<(Size, Size)>,
-) {
-  var voters = written
+fn pair_by_dependents(edit pairs: Pairs, teacher: Analysis, student: Analysis) {
+  claim pairs.keeps(old pairs)
+
+  var voters = List<(Size, Size)>()
+  for hers, paired in pairs.to_student {
+    if paired is some(theirs) { voters.push((hers, theirs)) }
+  }
+
   while not voters.is_empty() {
     var votes = Map<(Size, Size), Int>()
     for (hers, theirs) in voters {
@@ -103,6 +187,8 @@ fn pair_by_dependents(
 // Pairs the supplied words that hang on paired heads, such as an implied subject. Then it pairs
 // misplaced phrases that are all supplied, so that the links inside them still count.
 fn pair_by_heads(edit pairs: Pairs, teacher: Analysis, student: Analysis) {
+  claim pairs.keeps(old pairs)
+
   _ = pairs.add(teacher.tree.root, student.tree.root)
   if not pairs.has_free_on_both_sides() { return }
 
@@ -138,6 +224,8 @@ fn pair_most_alike(
   theirs: Free,
   their_words: [Size],
 ) -> List<Size> {
+  claim pairs.keeps(old pairs)
+
   if her_words.is_empty() or their_words.is_empty() { return [] }
 
   (her_order, their_order) = (hers.tallest_first(her_words), theirs.tallest_first(their_words))
@@ -162,6 +250,8 @@ fn pair_alike(
   her_key: fn(Size) -> Text,
   their_key: fn(Size) -> Text,
 ) {
+  claim pairs.keeps(old pairs)
+
   var waiting = Map<Text, List<Size>>()
   for word in reverse theirs {
     if pairs.to_teacher[word] is none { waiting.get_or_insert(their_key(word), []).push(word) }

@@ -14,6 +14,13 @@ pub type Word {
   pub readonly spelling: Text,
 }
 
+// Each word's number is its position among the written words, or among the supplied ones.
+pub spec fn are_numbered(words: [Word]) -> Bool {
+  every at, word in words {
+    word.number == 1 + words[..at].count(earlier => earlier.origin == word.origin)
+  }
+}
+
 pub fn number(typed: [Typed]) -> List<Word> {
   claim result.size == typed.size
   claim every at, word in result {
@@ -21,6 +28,8 @@ pub fn number(typed: [Typed]) -> List<Word> {
       and word.origin == typed[at].origin
       and word.number == 1 + typed[..at].count(earlier => earlier.origin == word.origin)
   }
+
+  claim are_numbered(result)
 
   var numbered = List<Word>(), written = 0, supplied = 0
   for at, word in typed {
@@ -46,9 +55,9 @@ pub fn Word.id(self) -> Text {
 }
 
 // An id names one word of its sentence, so a supplied word's is never a written word's.
-pub proof fn ids_differ(typed: [Typed], one: Size, other: Size) {
-  require one < other < typed.size
-  claim if number(typed) returns numbered { numbered[one].id() != numbered[other].id() }
+pub proof fn ids_differ(words: [Word], one: Size, other: Size) {
+  require are_numbered(words) and one < other < words.size
+  claim words[one].id() != words[other].id()
 }
 
 // All output spells a word through this.
