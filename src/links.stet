@@ -2,7 +2,11 @@
 import ./analysis { Analysis }
 import ./columns
 
-pub fn text(found: Analysis) -> Text { columns.align(rows(found)) }
+pub fn text(found: Analysis) -> Text {
+  claim columns.prints(result, rows(found))
+
+  columns.align(rows(found))
+}
 
 fn rows(found: Analysis) -> List<List<Text>> {
   claim result.size == found.words.size

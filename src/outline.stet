@@ -17,6 +17,21 @@ type Place { block: Size, depth: Size }
 type Line { start: Size, end: Size }
 
 pub fn text(found: Analysis, detail: Detail) -> Text {
+  claim columns.prints(result, rows(found, detail))
+
+  columns.align(rows(found, detail))
+}
+
+// Returns each line's positions, label and words.
+fn rows(found: Analysis, detail: Detail) -> List<List<Text>> {
+  // Apart from indents and ellipses, the last column is the sentence's words, each once and in
+  // order.
+  claim if find_places(found, detail) returns places and split_lines(places) returns lines {
+    covers(lines, found.words.size) and result.size == lines.size and every at, line in lines {
+      result[at].size == 3 and frames(result[at][2], spell(found.words[line.start..line.end]))
+    }
+  }
+
   places = find_places(found, detail)
   var first_of = Map<Size, Size>(), last_of = Map<Size, Size>()
   for at, place in places {
@@ -24,7 +39,7 @@ pub fn text(found: Analysis, detail: Detail) -> Text {
     last_of[place.block] = at
   }
 
-  columns.align(split_lines(places).map(line => {
+  split_lines(places).map(line => {
     Place { block, depth } = places[line.start]
     words = found.words[line.start..line.end]
     resumes = first_of[block] < line.start
@@ -34,11 +49,30 @@ pub fn text(found: Analysis, detail: Detail) -> Text {
       describe(found, block)
     }
 
-    before = if resumes { "… " } else { "" }
-    after = if last_of[block] >= line.end { " …" } else { "" }
-    spelled = words.map(word => word.shown()).join(" ")
-    [positions(words), label, "{indent.repeat(depth)}{before}{spelled}{after}"]
-  }))
+    is_interrupted = last_of[block] >= line.end
+    [positions(words), label, frame(spell(words), depth, resumes, is_interrupted)]
+  })
+}
+
+fn spell(words: [Word]) -> Text {
+  claim result == words.map(word => word.shown()).join(" ")
+
+  words.map(word => word.shown()).join(" ")
+}
+
+spec fn frames(cell: [u8], spelled: [u8]) -> Bool {
+  bare = columns.unspaced(spelled)
+  any before in ["", "…"] {
+    any after in ["", "…"] { columns.unspaced(cell) == before.bytes + bare + after.bytes }
+  }
+}
+
+fn frame(spelled: Str, depth: Size, resumes: Bool, is_interrupted: Bool) -> Text {
+  claim frames(result, spelled)
+
+  before = if resumes { "… " } else { "" }
+  after = if is_interrupted { " …" } else { "" }
+  "{indent.repeat(depth)}{before}{spelled}{after}"
 }
 
 fn find_places(found: Analysis, detail: Detail) -> List<Place> {
