@@ -13,6 +13,7 @@ pub spec fn prints(text: [u8], rows: [List<Text>]) -> Bool { unspaced(text) == r
 // cell's characters. A column that's empty all the way down takes no room.
 pub fn align(rows: [List<Text>]) -> Text {
   claim prints(result, rows)
+  claim result.is_empty() == rows.is_empty()
 
   [first_row, ..] = rows else return ""
   var widths = List.filled(first_row.size, 0), output = ""

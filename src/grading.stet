@@ -2,7 +2,7 @@
 import ./analysis { Analysis }
 import ./columns
 import ./links
-import ./pairing { Pairs }
+import ./pairing { Pairs, agreeing_links, has_same_link }
 
 // The links are the teacher's, and one for each word that only the student supplies.
 pub data Score { agreed: Int = 0, links: Int = 0, other_roles: Int = 0 }
@@ -51,15 +51,9 @@ fn judge(teacher: Analysis, student: Analysis, pairs: Pairs, word: Size) -> Verd
   }
 
   theirs = pairs.to_student[word] else return :not_supplied
-  has_same_head = match (teacher.tree.heads[word], student.tree.heads[theirs]) {
-    (some(her_head), some(their_head)) => pairs.to_student[her_head] == their_head
-    (none, none) => true
-    else => false
-  }
+  if not pairs.agrees(teacher, student, word) { return :other_link }
 
   (wanted, given) = (teacher.functions[word], student.functions[theirs])
-  if not has_same_head or wanted.is_conjunct() != given.is_conjunct() { return :other_link }
-
   if wanted.label.role is none or wanted.label.role == given.label.role {
     :right
   } else {
@@ -67,12 +61,77 @@ fn judge(teacher: Analysis, student: Analysis, pairs: Pairs, word: Size) -> Verd
   }
 }
 
+// The teacher gave the word a role, and the student gave it the right link but not that role.
+spec fn has_other_role(teacher: Analysis, student: Analysis, pairs: Pairs, word: Int) -> Bool {
+  has_same_link(teacher, student, pairs, word)
+    and pairs.to_student[word] is some(theirs)
+    and teacher.functions[word].label.role is some(role)
+    and student.functions[theirs].label.role != role
+}
+
+spec fn is_wrong(teacher: Analysis, student: Analysis, pairs: Pairs, word: Int) -> Bool {
+  not has_same_link(teacher, student, pairs, word) or has_other_role(teacher, student, pairs, word)
+}
+
 // Returns the score and a table of the differences. Fails with pairing.OtherText.
 pub fn grade(teacher: Analysis, student: Analysis) -> (Score, Text) {
-  pairs = pairing.pair(teacher, student)
-  extras = pairing.unpaired(pairs.to_teacher)
-  var score = Score { links: teacher.words.size + extras.size }, rows = List<List<Text>>()
+  claim succeeds == pairing.pair(teacher, student) succeeds
+  claim if succeeds {
+    pairs = pairing.pair(teacher, student)
+    result.0.agreed == agreeing_links(teacher, student, pairs)
+      and result.0.links == teacher.words.size + pairs.to_teacher.count(paired => paired is none)
+      and result.0.other_roles == range_list(0, teacher.words.size)
+        .count(word => has_other_role(teacher, student, pairs, word))
+      and columns.prints(result.1, differences(teacher, student, pairs).1)
+  }
+
+  // Nothing is shown just when the score is perfect.
+  claim if succeeds { result.0.is_perfect() == result.1.is_empty() }
+
+  (score, rows) = differences(teacher, student, pairing.pair(teacher, student))
+  (score, columns.align(rows))
+}
+
+spec fn has_row(rows: [List<Text>], id: [u8], shown: [u8]) -> Bool {
+  any row in rows { row.size == 4 and row[0] == id and row[1] == shown }
+}
+
+fn differences(teacher: Analysis, student: Analysis, pairs: Pairs) -> (Score, List<List<Text>>) {
+  proved require pairs.to_student.size == teacher.words.size
+    and pairs.to_teacher.size == student.words.size
+  claim result.0.agreed == agreeing_links(teacher, student, pairs)
+  claim result.0.links == teacher.words.size + pairs.to_teacher.count(paired => paired is none)
+  claim result.0.other_roles == range_list(0, teacher.words.size)
+    .count(word => has_other_role(teacher, student, pairs, word))
+
+  // Each word that's wrong has a row, and so does each that only the student supplies.
+  claim every at, word in teacher.words {
+    if is_wrong(teacher, student, pairs, at) { has_row(result.1, word.id(), word.shown()) }
+  }
+
+  claim every at, word in student.words {
+    if pairs.to_teacher[at] is none { has_row(result.1, "+", word.shown()) }
+  }
+
+  // There's no other row but the heading.
+  spec mistakes = result.0.links - result.0.agreed + result.0.other_roles
+  claim result.0.agreed <= result.0.links and result.0.other_roles >= 0
+  claim result.1.size == if mistakes == 0 { 0 } else { 1 + mistakes }
+
+  var score = Score { links: teacher.words.size }, rows = List<List<Text>>()
   for at, word in teacher.words {
+    invariant score.links == teacher.words.size
+      and rows.size == at - score.agreed + score.other_roles
+    invariant score.agreed
+      == range_list(0, at).count(done => has_same_link(teacher, student, pairs, done))
+    invariant score.other_roles
+      == range_list(0, at).count(done => has_other_role(teacher, student, pairs, done))
+    invariant every done in 0..at {
+      if is_wrong(teacher, student, pairs, done) {
+        has_row(rows, teacher.words[done].id(), teacher.words[done].shown())
+      }
+    }
+
     verdict = judge(teacher, student, pairs, at)
     if verdict is :right | :other_role { score.agreed += 1 }
     if verdict == :other_role { score.other_roles += 1 }
@@ -92,18 +151,25 @@ pub fn grade(teacher: Analysis, student: Analysis) -> (Score, Text) {
     ])
   }
 
-  for extra in extras {
-    rows.push([
-      "+",
-      student.words[extra].shown(),
-      "not supplied",
-      student_link(teacher, student, pairs, extra),
-    ])
+  spec wrong = rows
+  spec judged = score
+  for at, word in student.words {
+    invariant score.agreed == judged.agreed and score.other_roles == judged.other_roles
+    invariant score.links == judged.links + pairs.to_teacher[..at].count(paired => paired is none)
+    invariant rows.size == wrong.size + score.links - judged.links and wrong.is_prefix_of(rows)
+    invariant every done in 0..at {
+      if pairs.to_teacher[done] is none { has_row(rows, "+", student.words[done].shown()) }
+    }
+
+    if pairs.to_teacher[at] is not none { continue }
+
+    score.links += 1
+    rows.push(["+", word.shown(), "not supplied", student_link(teacher, student, pairs, at)])
   }
 
   if not rows.is_empty() { rows.insert(0, ["", "word", "teacher", "student"]) }
 
-  (score, columns.align(rows))
+  (score, rows)
 }
 
 // Names the head by the teacher's number for it, or by + if only the student supplies it.

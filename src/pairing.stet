@@ -25,6 +25,34 @@ fn Pairs.add(edit self, hers: Size, theirs: Size) -> Bool {
   true
 }
 
+// The student has the same word depend on the same word, and agrees on whether it's a conjunct.
+pub spec fn has_same_link(teacher: Analysis, student: Analysis, pairs: Pairs, word: Int) -> Bool {
+  pairs.to_student[word] is some(theirs)
+    and (teacher.functions[word].part == :conjunct) == (student.functions[theirs].part == :conjunct)
+    and match student.tree.heads[theirs] {
+      some(head) => pairs.to_teacher[head] is some(hers) and teacher.tree.heads[word] == hers
+      none => word == teacher.tree.root
+    }
+}
+
+pub spec fn agreeing_links(teacher: Analysis, student: Analysis, pairs: Pairs) -> Int {
+  range_list(0, teacher.words.size).count(word => has_same_link(teacher, student, pairs, word))
+}
+
+pub fn Pairs.agrees(self, teacher: Analysis, student: Analysis, word: Size) -> Bool {
+  proved require @to_student.size == teacher.words.size and @to_teacher.size == student.words.size
+  claim result == has_same_link(teacher, student, self, word)
+
+  theirs = @to_student[word] else return false
+  has_same_head = match (teacher.tree.heads[word], student.tree.heads[theirs]) {
+    (some(her_head), some(their_head)) => @to_student[her_head] == their_head
+    (none, none) => true
+    else => false
+  }
+
+  has_same_head and teacher.functions[word].is_conjunct() == student.functions[theirs].is_conjunct()
+}
+
 // A written word's counterpart is the written word at the same position.
 spec fn pairs_by_position(words: [Word], others: [Word], counterparts: [Size?]) -> Bool {
   counterparts.size == words.size and every at, word in words {
@@ -156,7 +184,7 @@ fn pair_in_order(hers: [Size], her_count: Size, theirs: [Size], their_count: Siz
   pairs
 }
 
-pub fn unpaired(counterparts: [Size?]) -> List<Size> {
+fn unpaired(counterparts: [Size?]) -> List<Size> {
   List<Size>.filled_by(counterparts.size, at => at).filter(at => counterparts[at] is none)
 }
 
