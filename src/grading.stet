@@ -92,6 +92,21 @@ pub fn grade(teacher: Analysis, student: Analysis) -> (Score, Text) {
   (score, columns.align(rows))
 }
 
+// However either of them spells a supplied word, the same number of links agree.
+pub proof fn spelling_earns_nothing(
+  teacher: Analysis,
+  student: Analysis,
+  her_copy: Analysis,
+  their_copy: Analysis,
+) {
+  require pairing.is_respelled(teacher, her_copy) and pairing.is_respelled(student, their_copy)
+  claim if grade(teacher, student) returns graded and grade(her_copy, their_copy) returns regraded {
+    graded.0.agreed == regraded.0.agreed
+  }
+
+  pairing.respelling_keeps_agreement(teacher, student, her_copy, their_copy)
+}
+
 spec fn has_row(rows: [List<Text>], id: [u8], shown: [u8]) -> Bool {
   any row in rows { row.size == 4 and row[0] == id and row[1] == shown }
 }

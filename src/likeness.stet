@@ -1,10 +1,14 @@
 // Says how alike the supplied words are that have no counterpart yet, which are called free.
-import ./analysis { Analysis }
+import ./analysis { Function }
+import ./tree { Tree }
+
+// All that the pairing of supplied words sees of a sentence. Without keys, it sees no spelling.
+pub data Side { tree: read Tree, functions: [Function], keys: [Text]? }
 
 // The free words of one sentence. Two have the same shape if the free words below them are linked
 // alike. A taller shape has a higher number, and the numbers don't depend on the words' order.
 pub type Free {
-  found: read Analysis,
+  side: Side,
   pub readonly dependents: List<List<Size>>,  // the free words that depend on each word
   levels: List<List<Size>>,                   // the free words, by the height of what's below them
   shapes: List<Size>,
@@ -12,11 +16,13 @@ pub type Free {
 }
 
 pub fn describe(
-  teacher: Analysis,
+  teacher: Side,
   to_student: [Size?],
-  student: Analysis,
+  student: Side,
   to_teacher: [Size?],
 ) -> (Free, Free) {
+  from teacher, student
+
   var hers = find_free(teacher, to_student), theirs = find_free(student, to_teacher)
   (her_shapes, their_shapes) = number_shapes(hers, theirs, with_roles: false)
   (her_roles, their_roles) = number_shapes(hers, theirs, with_roles: true)
@@ -26,14 +32,16 @@ pub fn describe(
   )
 }
 
-fn find_free(found: Analysis, counterparts: [Size?]) -> Free {
+fn find_free(side: Side, counterparts: [Size?]) -> Free {
+  from side
+
   var dependents = List.filled(counterparts.size, List<Size>())
-  for word, head in found.tree.heads {
+  for word, head in side.tree.heads {
     if counterparts[word] is none and head is some(above) { dependents[above].push(word) }
   }
 
   var heights = List<Size>.filled(counterparts.size, 0), levels = List<List<Size>>()
-  for word in reverse found.tree.heads_first() {
+  for word in reverse side.tree.heads_first() {
     if counterparts[word] is not none { continue }
 
     heights[word] = dependents[word].map(below => heights[below] + 1).max() else 0
@@ -41,7 +49,7 @@ fn find_free(found: Analysis, counterparts: [Size?]) -> Free {
     levels[heights[word]].push(word)
   }
 
-  Free { found, dependents, levels, shapes: [], role_shapes: [] }
+  Free { side, dependents, levels, shapes: [], role_shapes: [] }
 }
 
 // What hangs on a word: each dependent's shape, whether it's a conjunct, and its role if that
@@ -70,7 +78,7 @@ fn Free.forms(self, height: Size, shapes: [Size], with_roles: Bool) -> List<(For
   level = @levels.get(height) else return []
   level.map(word => {
     form: Form = @dependents[word].map(below => {
-      function = @found.functions[below]
+      function = @side.functions[below]
       (
         shapes[below],
         function.is_conjunct(),
@@ -85,7 +93,7 @@ fn Free.forms(self, height: Size, shapes: [Size], with_roles: Bool) -> List<(For
 pub fn Free.has_dependents(self, word: Size) -> Bool { not @dependents[word].is_empty() }
 
 pub fn Free.tallest_first(self, words: [Size]) -> List<Size> {
-  words.sorted_by(word => (-@shapes[word], @found.functions[word].is_conjunct()))
+  words.sorted_by(word => (-@shapes[word], @side.functions[word].is_conjunct()))
 }
 
 pub const trait_count = 5
@@ -93,12 +101,12 @@ pub const trait_count = 5
 // What tells free words apart, from the most telling to the least. Only the first two bear on how
 // many links agree.
 pub fn Free.traits(self, word: Size) -> [Text; trait_count] {
-  function = @found.functions[word]
+  function = @side.functions[word]
   [
     "{@shapes[word]}",
     "{function.is_conjunct()}",
     function.label.role else "",
     "{@role_shapes[word]}",
-    @found.words[word].key(),
+    if @side.keys is some(keys) { keys[word] } else { "" },
   ]
 }

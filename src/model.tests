@@ -7,8 +7,8 @@ import ./outline
 import ./phrases
 import ./samples { analyzed }
 
-type Few<T> = List<T> where it.size <= 12
-data Draw { head: u8, place: u8, is_supplied: Bool, is_clause: Bool }
+pub type Few<T> = List<T> where it.size <= 12
+pub data Draw { head: u8, place: u8, is_supplied: Bool, is_clause: Bool }
 data Model { spelling: Text, head: Int?, is_supplied: Bool, is_clause: Bool }
 
 const model_rules: Text = "clause S led by H\nphrase P led by H"
@@ -172,7 +172,7 @@ test "any markup is either reported or gives one tree" (steps: List<Step>) {
 }
 
 // The second tree has the same written words as the first, and its own supplied ones.
-fn other_tree(draws: [Draw], extras: [Draw], shift: u8) -> List<Draw> {
+pub fn other_tree(draws: [Draw], extras: [Draw], shift: u8) -> List<Draw> {
   draws.map(draw => Draw {
     ..draw,
     head: if draw.is_clause { draw.head +% shift } else { draw.head },
@@ -180,7 +180,7 @@ fn other_tree(draws: [Draw], extras: [Draw], shift: u8) -> List<Draw> {
 }
 
 // Writes a drawn tree with all of its written words alike, and its supplied ones from a short list.
-fn analysis_of(draws: [Draw], spellings: [u8] = []) -> Analysis {
+pub fn analysis_of(draws: [Draw], spellings: [u8] = []) -> Analysis {
   var model = model_of(draws)
   for at, edit word in model {
     word.spelling = if word.is_supplied and at < spellings.size {

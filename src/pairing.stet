@@ -1,7 +1,9 @@
 // Works out which of a student's words is which of the teacher's. Written words pair by position.
 // A supplied word has no position and its spelling is a guess, so it pairs by its links.
+part supplied
+
 import ./analysis { Analysis }
-import ./likeness { Free, trait_count }
+import ./likeness { Free, Side, trait_count }
 import ./words { Word, are_numbered }
 
 // The first position at which the two texts differ, and the word that each has there.
@@ -78,32 +80,71 @@ pub fn pair(teacher: Analysis, student: Analysis) -> Pairs {
       and pairs_by_position(student.words, teacher.words, result.to_teacher)
   }
 
-  // The words at each position are the same, but for punctuation, case and how accents are encoded.
+  claim succeeds == is_same_text(teacher.words, student.words)
+
+  // As many links agree as would if no supplied word had a spelling.
   claim if succeeds {
-    every hers, word in teacher.words {
-      if word.origin == :written and result.to_student[hers] is some(theirs) {
-        word.key() == student.words[theirs].key()
-      }
-    }
+    blind = pair_by_links(
+      pair_written(teacher.words, student.words),
+      unspelled(teacher),
+      unspelled(student),
+    )
+    agreeing_links(teacher, student, result) == agreeing_links(teacher, student, blind)
   }
 
-  hers = written_words(teacher.words)
-  theirs = written_words(student.words)
-  check_same_text(teacher.words, hers, student.words, theirs)
-  var pairs = pair_in_order(hers, teacher.words.size, theirs, student.words.size)
-  pair_by_dependents(edit pairs, teacher, student)
-  pair_by_heads(edit pairs, teacher, student)
+  written = pair_written(teacher.words, student.words)
+  blind = pair_by_links(written, unspelled(teacher), unspelled(student))
+  if not written.has_free_on_both_sides() { return blind }
 
-  // What's left can't agree with anything. One that's spelled alike is then one mistake, and not
-  // two.
-  pair_alike(
-    edit pairs,
-    unpaired(pairs.to_student),
-    unpaired(pairs.to_teacher),
-    word => teacher.words[word].key(),
-    word => student.words[word].key(),
-  )
-  pairs
+  // Spelling makes the differences easier to read. It isn't meant to change the count, and the
+  // tests expect that it never does, but if it did the count would come first.
+  spelled = pair_by_links_and_spelling(written, teacher, student)
+  if spelled.count_agreeing(teacher, student) == blind.count_agreeing(teacher, student) {
+    spelled
+  } else {
+    blind
+  }
+}
+
+fn Pairs.count_agreeing(self, teacher: Analysis, student: Analysis) -> Int {
+  proved require @to_student.size == teacher.words.size and @to_teacher.size == student.words.size
+  claim result == agreeing_links(teacher, student, self)
+
+  var count = 0
+  for word in 0..teacher.words.size {
+    if @agrees(teacher, student, word) { count += 1 }
+  }
+
+  count
+}
+
+// The two have the same word at each position, but for punctuation, case and how accents are
+// encoded.
+spec fn is_same_text(teacher: [Word], student: [Word]) -> Bool {
+  has_words_of(teacher, student) and has_words_of(student, teacher)
+}
+
+spec fn has_words_of(words: [Word], others: [Word]) -> Bool {
+  every other in others {
+    other.origin == :supplied or any word in words {
+      word.origin == :written and word.number == other.number and word.key() == other.key()
+    }
+  }
+}
+
+// Pairs the written words, and no others.
+fn pair_written(teacher: [Word], student: [Word]) -> Pairs {
+  proved require are_numbered(teacher) and are_numbered(student)
+  claim succeeds == is_same_text(teacher, student)
+  claim if succeeds {
+    pairs_by_position(teacher, student, result.to_student)
+      and pairs_by_position(student, teacher, result.to_teacher)
+      and every at, word in teacher { word.origin == :written or result.to_student[at] is none }
+  }
+
+  (hers, theirs) = (written_words(teacher), written_words(student))
+  check_same_text(teacher, hers, student, theirs)
+  pair_in_order(hers, teacher.size, theirs, student.size)
 }
 
 fn check_same_text(teacher: [Word], hers: [Size], student: [Word], theirs: [Size]) {
@@ -164,6 +205,7 @@ fn pair_in_order(hers: [Size], her_count: Size, theirs: [Size], their_count: Siz
 
   claim result.to_student.size == her_count and result.to_teacher.size == their_count
   claim every at, word in hers { word < her_count and result.to_student[word] == theirs[at] }
+  claim every word, paired in result.to_student { paired is none or hers.has(word) }
 
   var pairs = Pairs {
     to_student: List<Size?>.filled(her_count, none),
@@ -184,111 +226,45 @@ fn pair_in_order(hers: [Size], her_count: Size, theirs: [Size], their_count: Siz
   pairs
 }
 
-fn unpaired(counterparts: [Size?]) -> List<Size> {
-  List<Size>.filled_by(counterparts.size, at => at).filter(at => counterparts[at] is none)
-}
-
-// Each pair of words votes for pairing their heads, and the most votes win. New pairs vote in turn.
-fn pair_by_dependents(edit pairs: Pairs, teacher: Analysis, student: Analysis) {
-  claim pairs.keeps(old pairs)
-
-  var voters = List<(Size, Size)>()
-  for hers, paired in pairs.to_student {
-    if paired is some(theirs) { voters.push((hers, theirs)) }
-  }
-
-  while not voters.is_empty() {
-    var votes = Map<(Size, Size), Int>()
-    for (hers, theirs) in voters {
-      her_head = teacher.tree.heads[hers] else continue
-      their_head = student.tree.heads[theirs] else continue
-      votes.increment((her_head, their_head))
+// The two differ only in how their supplied words are spelled.
+pub spec fn is_respelled(one: Analysis, other: Analysis) -> Bool {
+  identical(one.tree, other.tree)
+    and identical(one.functions, other.functions)
+    and one.words.size == other.words.size
+    and every at, word in one.words {
+      other.words[at].origin == word.origin
+        and other.words[at].number == word.number
+        and (word.origin == :supplied or other.words[at] == word)
     }
-
-    voters.clear()
-    for entry in votes.entry_list().sorted_by(entry => -entry.value) {
-      if pairs.add(entry.key.0, entry.key.1) { voters.push(entry.key) }
-    }
-  }
 }
 
-// Pairs the supplied words that hang on paired heads, such as an implied subject. Then it pairs
-// misplaced phrases that are all supplied, so that the links inside them still count.
-fn pair_by_heads(edit pairs: Pairs, teacher: Analysis, student: Analysis) {
-  claim pairs.keeps(old pairs)
-
-  _ = pairs.add(teacher.tree.root, student.tree.root)
-  if not pairs.has_free_on_both_sides() { return }
-
-  (hers, theirs) = likeness.describe(teacher, pairs.to_student, student, pairs.to_teacher)
-  var heads = List<Size>.filled_by(pairs.to_student.size, word => word)
-  var her_strays: List<Size> = [teacher.tree.root], their_strays: List<Size> = [student.tree.root]
-  heads.retain(word => pairs.to_student[word] is not none)
-  while not heads.is_empty() {
-    while heads.pop() is some(head) {
-      their_head = pairs.to_student[head] else panic("only paired words are listed")
-      (her_words, their_words) = (hers.dependents[head][..], theirs.dependents[their_head][..])
-      heads.append(pair_most_alike(edit pairs, hers, her_words, theirs, their_words))
-      her_strays.extend(her_words)
-      their_strays.extend(their_words)
-    }
-
-    her_strays.retain(word => pairs.to_student[word] is none and hers.has_dependents(word))
-    their_strays.retain(word => pairs.to_teacher[word] is none and theirs.has_dependents(word))
-    heads = pair_most_alike(edit pairs, hers, her_strays, theirs, their_strays)
-  }
-}
-
-fn Pairs.has_free_on_both_sides(self) -> Bool {
-  @to_student.any(paired => paired is none) and @to_teacher.any(paired => paired is none)
-}
-
-// Pairs as many of the words as it can, the most alike first and then the tallest. Returns the
-// teacher's words that it paired.
-fn pair_most_alike(
-  edit pairs: Pairs,
-  hers: Free,
-  her_words: [Size],
-  theirs: Free,
-  their_words: [Size],
-) -> List<Size> {
-  claim pairs.keeps(old pairs)
-
-  if her_words.is_empty() or their_words.is_empty() { return [] }
-
-  (her_order, their_order) = (hers.tallest_first(her_words), theirs.tallest_first(their_words))
-  for count in reverse 0..=trait_count {
-    pair_alike(
-      edit pairs,
-      her_order,
-      their_order,
-      word => hers.traits(word)[..count].join(" "),
-      word => theirs.traits(word)[..count].join(" "),
-    )
-  }
-
-  her_words.filter(word => pairs.to_student[word] is not none)
-}
-
-// Pairs the free words that have the same key, in order.
-fn pair_alike(
-  edit pairs: Pairs,
-  hers: [Size],
-  theirs: [Size],
-  her_key: fn(Size) -> Text,
-  their_key: fn(Size) -> Text,
+pub proof fn respelling_keeps_agreement(
+  teacher: Analysis,
+  student: Analysis,
+  her_copy: Analysis,
+  their_copy: Analysis,
 ) {
-  claim pairs.keeps(old pairs)
-
-  var waiting = Map<Text, List<Size>>()
-  for word in reverse theirs {
-    if pairs.to_teacher[word] is none { waiting.get_or_insert(their_key(word), []).push(word) }
+  require is_respelled(teacher, her_copy) and is_respelled(student, their_copy)
+  claim is_same_text(teacher.words, student.words) == is_same_text(her_copy.words, their_copy.words)
+  claim if pair(teacher, student) returns pairs and pair(her_copy, their_copy) returns other_pairs {
+    agreeing_links(teacher, student, pairs) == agreeing_links(her_copy, their_copy, other_pairs)
   }
 
-  for word in hers {
-    if pairs.to_student[word] is not none { continue }
+  if pair(teacher, student) returns _ and pair(her_copy, their_copy) returns _ {
+    written = pair_written(teacher.words, student.words)
+    other = pair_written(her_copy.words, their_copy.words)
+    prove written.to_student == other.to_student
+    prove written.to_teacher == other.to_teacher
+    prove identical(written, other)
+    prove identical(unspelled(teacher), unspelled(her_copy))
+      and identical(unspelled(student), unspelled(their_copy))
+    blind = pair_by_links(written, unspelled(teacher), unspelled(student))
+    prove identical(blind, pair_by_links(other, unspelled(her_copy), unspelled(their_copy)))
+    prove every word in 0..teacher.words.size {
+      has_same_link(teacher, student, blind, word)
+        == has_same_link(her_copy, their_copy, blind, word)
+    }
 
-    edit alike = waiting.get(her_key(word)) else continue
-    if alike.pop() is some(counterpart) { _ = pairs.add(word, counterpart) }
+    prove agreeing_links(teacher, student, blind) == agreeing_links(her_copy, their_copy, blind)
   }
 }

@@ -1,3 +1,4 @@
+import ./model { Draw, Few, analysis_of, other_tree }
 import ./samples { analyzed }
 
 // Lists the teacher's supplied words, each with the student's word for it.
@@ -62,4 +63,16 @@ test "supplied siblings that differ only far below are told apart" {
     "[S [V ἦν] [NP *a *b] [NP [X [NP *c *d]] *e]]",
     "[S [V ἦν] [NP [X [NP *v *w]] *x] [NP *y *z]]",
   ) == "a=y b=z c=v d=w e=x"
+}
+
+test "the pairing that uses spelling never has to be set aside" (
+  draws: Few<Draw>,
+  extras: Few<Draw>,
+  shift: u8,
+  spellings: ([u8; 13], [u8; 25]),
+) {
+  teacher = analysis_of(draws, spellings.0)
+  student = analysis_of(other_tree(draws, extras, shift), spellings.1)
+  written = pair_written(teacher.words, student.words)
+  expect pair(teacher, student) == pair_by_links_and_spelling(written, teacher, student)
 }
