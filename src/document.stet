@@ -14,8 +14,30 @@ pub data Document { entries: List<Entry>, reports: List<Text> }
 
 pub fn Entry.heading(self) -> Text { @title else "Sentence {@number}" }
 
+spec fn is_entry_for(entry: Entry, sentence: notation.Sentence, rules: Rules) -> Bool {
+  entry.title == sentence.title
+    and if entry.analysis is some(found) {
+      analysis.analyze(sentence, rules) returns own and identical(found, own)
+    } else {
+      analysis.analyze(sentence, rules) fails _
+    }
+}
+
 // Fails with a scan.ParseError if the brackets themselves can't be read.
 pub fn read(file_name: Str, text: Str, rules: Rules) -> Document {
+  // Each sentence of the file has an entry, in order.
+  claim if succeeds {
+    sentences = notation.parse(text)
+    result.entries.size == sentences.size
+      and every at, entry in result.entries { is_entry_for(entry, sentences[at], rules) }
+  }
+
+  // There's a report for each one that has no links, and none if they all have.
+  claim if succeeds {
+    refused = result.entries.count(entry => entry.analysis is none)
+    result.reports.size >= refused and (refused > 0 or result.reports.size == 0)
+  }
+
   lines = scan.LineIndex.new(text)
   var entries = List<Entry>(), reports = List<Text>()
   for at, sentence in notation.parse(text) {

@@ -71,7 +71,8 @@ spec fn are_one_phrase(brackets: [Bracket], one: Int, other: Int) -> Bool {
 pub data Problem { offset: Size, message: Text }
 
 // Why a sentence gets no links.
-pub data Refusal { problems: List<Problem> }
+pub type Refusal { pub readonly problems: List<Problem> }
+  claim @problems.size > 0
 
 pub fn refuse_if_any(problems: [Problem]) {
   claim fails == (problems.size > 0)
