@@ -80,3 +80,7 @@ test "a gapped verb is supplied in its own conjunct" {
 test "a coordination with no conjunct is reported" {
   expect links_of("[Coord Πέτρος καὶ Ἰωάννης]").contains("no member matches first conjunct")
 }
+
+test "a conjunct keeps its own role" {
+  expect analyzed("[Coord [N α] [N:object β]]").functions[1].text() == "conjunct:object"
+}

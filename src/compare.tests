@@ -45,3 +45,36 @@ test "a sentence that the teacher has no links for isn't scored" {
     "false",
   ]
 }
+
+test "a student who has too many words is told which" {
+  expect compared("[S α]", "[NP α β]")[1]
+    == "  The texts differ at word 2: the teacher has no more, and the student has β."
+}
+
+// The student's answers to `[S [V α] [NP:subject β γ]]`, each with what it earns.
+table Answer | text: Str                        | agreed: Int | links: Int | other_roles: Int {
+  right      | "[S [V α] [NP:subject β [N γ]]]" | 3           | 3          | 0
+  other_role | "[S [V α] [NP:object β γ]]"      | 3           | 3          | 1
+  other_link | "[S [V α] β [N:subject γ]]"      | 2           | 3          | 0
+  extra_word | "[S [V α] * [NP:subject β γ]]"   | 3           | 4          | 0
+  miscopied  | "[S [V α] [NP:subject β δ]]"     | 0           | 3          | 0
+  reported   | "[X α β γ]"                      | 0           | 3          | 0
+  missing    | ""                               | 0           | 3          | 0
+}
+
+test "the total adds up the sentences, in whatever order they're answered" (answers: List<Answer>) {
+  var hers = "", theirs = ""
+  for at, answer in answers {
+    hers += "= {at}\n[S [V α] [NP:subject β γ]]\n"
+    if answer != :missing { theirs = "= {at}\n{answer.text}\n{theirs}" }
+  }
+
+  total = Score {
+    agreed: answers.sum(answer => answer.agreed),
+    links: answers.sum(answer => answer.links),
+    other_roles: answers.sum(answer => answer.other_roles),
+  }
+
+  expect compared(hers, theirs).last_items(2)
+    == ["Total: {total.text()}", "{answers.all(answer => answer == :right)}"]
+}

@@ -48,3 +48,7 @@ test "the finer outline has a line for each phrase of a clause" {
 test "a word with no bracket has no label" {
   expect text(analyzed("[S οὐκ [V ἦν]]"), :phrases) == "  1  → 2       οὐκ\n  2  main  ἦν\n"
 }
+
+test "a sentence's own role stands in place of main" {
+  expect text(analyzed("[S:question [V ἦν]]"), :clauses) == "  1  question  ἦν\n"
+}

@@ -27,6 +27,7 @@ test "rules are read, around comments and blank lines" {
 
 test "a bad rule is reported with its line" {
   expect mistake_in("\nNP led by N").starts_with("2: a rule begins with phrase")
+  expect mistake_in("phrase NP PP led by N") == "1: expected: phrase KIND led by CHOICE, …"
   expect mistake_in("phrase NP N") == "1: expected: phrase KIND led by CHOICE, …"
   expect mistake_in("phrase NP joined by C led by N") == "1: expected: phrase KIND led by CHOICE, …"
   expect mistake_in("coordination C led by N")

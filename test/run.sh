@@ -28,6 +28,13 @@ expect_exit 1 compare "$examples/teacher.txt" "$examples/student.txt"
 expect_line 'Total: 49 of 50 links agree, 1 of them with another role'
 expect_exit 2 links missing
 
+# Output that's lost isn't a success.
+if [ -w /dev/full ]; then
+  code=0
+  "$PROGRAM" links "$examples/teacher.txt" --rules "$examples/rules.txt" > /dev/full 2> err || code=$?
+  [ "$code" = 3 ] || { echo "a full disk: expected exit 3, got $code"; exit 1; }
+fi
+
 # More words than the New Testament has.
 repeat 40000 '[S [NP:subject@a ὁ] δὲ [@a [N Ἰησοῦς]] [V *ἦν] ἐκεῖ.]' > long
 expect_exit 0 compare long long
@@ -38,3 +45,10 @@ expect_line 'Total: 200,000 of 200,000 links agree'
 expect_exit 0 links deep
 [ "$(wc -l < out)" -eq 100002 ]
 expect_exit 0 outline deep
+
+# A misplaced phrase of supplied words, just as deep, and spelled another way.
+supplied() { repeat 50000 "[NP [N *$1] *$1"; echo '*'; repeat 50000 ']'; }
+{ echo '[S [V α] [NP [N β]'; supplied γ; echo '] δ]'; } > hers
+{ echo '[S [V α] β [NP [N δ]'; supplied ε; echo ']]'; } > theirs
+expect_exit 1 compare hers theirs
+expect_line 'Total: 100,003 of 100,004 links agree'
