@@ -126,7 +126,6 @@ fn find_functions(
   var functions =
     linked.tops.map(top => Function { label: nodes[top].label, part: standings[top].part })
   for at in functions.size..nodes.size {
-    invariant functions.size == linked.tops.size
     invariant every word, top in linked.tops {
       functions[word].label == nodes[top].label
         and functions[word].part == standings[top].part

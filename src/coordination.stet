@@ -56,18 +56,6 @@ pub fn find_standings(nodes: [Node], rules: Rules) -> List<Standing> {
   var standings = List<Standing>()
   for at, node in nodes {
     invariant standings.size == at
-    invariant every done, standing in standings {
-      counts_rightly(nodes[done], standings, standing.counts_as)
-    }
-
-    invariant every done, standing in standings {
-      standing.part
-        == if nodes[done].parent is some(parent) {
-          part_in(nodes[parent], rules, standing.counts_as)
-        } else {
-          :member
-        }
-    }
 
     counts_as = as_member(node, standings)
     part = if node.parent is some(parent) {
@@ -222,7 +210,6 @@ fn member_with(nodes: [Node], word_count: Size, phrase: Size, word: Size) -> Siz
 
   var inner: Size = word
   while nodes[inner].parent is some(parent) and parent < phrase {
-    invariant inner < nodes.size
     invariant every member, node in nodes {
       if node.parent == phrase {
         is_within(nodes, word, member) == is_within(nodes, inner, member)
