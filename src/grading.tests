@@ -83,3 +83,24 @@ test "spelling tells supplied siblings apart where their links don't" {
     "  s1  (supplied: a)  → 1 ἦν   → 2 α",
   ]
 }
+
+test "the order of equally tall supplied siblings doesn't change the score" {
+  (one, two) = ("[NP * *]", "[NP * * *]")
+  hers = each("[S [V ἦν] {one} {two}]", "[S [V ἦν] {two} {one}]")
+
+  // In both cases the student's leftover word is spelled like one of hers, so it isn't one more
+  // link.
+  expect graded(hers, "[S [V ἦν] [NP * * * *]]")[0] == "4 of 6 links agree"
+
+  coordinated = each("[NP * [Coord [N α] [N *]]]", "[NP [Coord [N α] [N *]] *]")
+  expect graded(coordinated, "[NP [N α] [NP * *]]")[0] == "2 of 3 links agree"
+}
+
+test "the student's head has the teacher's number for it" {
+  expect graded("[S *a [V *b] α [NP β γ]]", "[S [V *x] α β γ]") == [
+    "3 of 5 links agree",
+    "      word           teacher             student",
+    "  s1  (supplied: a)  → s2 (supplied: b)  not supplied",
+    "  2   β              → 3 γ               → s2 (supplied: x)",
+  ]
+}
