@@ -104,3 +104,8 @@ test "the student's head has the teacher's number for it" {
     "  2   β              → 3 γ               → s2 (supplied: x)",
   ]
 }
+
+test "a supplied word that could be either of the student's is the one that earns more" {
+  (inner, outer) = each(("[S [V *ὤν] α]", "β"), ("α", "[S [V *ὤν] β]"))
+  expect graded("[S [V *ἐστίν] α β]", "[S [V *ἐστίν] {inner} {outer}]")[0] == "2 of 4 links agree"
+}
