@@ -11,6 +11,9 @@ SPEC.md is a brief, so these were decided without the teacher. README.md has the
 - **Should the links inside a misplaced phrase of supplied words earn credit?** They do, as with
   `[NP *τοῦ [N *θεοῦ]]` on the wrong noun. Since spelling can't decide that, a phrase of other
   supplied words with the same links earns it too. The alternative is that neither does.
+- **Is an estimate good enough for a sentence with more than eight supplied words?** Trying every
+  pairing would take too long, so a wrong answer there can earn less than it might, and where its
+  words are typed can change its total. The alternative is to leave such a sentence for her to mark.
 
 ## Rules that must always hold
 1. Every word that I wrote appears exactly once, spelled as I wrote it and at its original position.
@@ -37,8 +40,10 @@ SPEC.md is a brief, so these were decided without the teacher. README.md has the
   A sentence that's miscopied, missing or reported earns none of its links.
 - A sentence that only the student has, or that's reported in the teacher's file, is named and left
   out of the score.
-- Supplied words are paired with the student's by their links. Where the links leave a choice, roles
-  decide, then spelling, then the order in which they were typed.
+- Where several pairings of the supplied words make the most links agree, roles decide, then the
+  smaller total, then spelling, then the order in which they were typed.
+- If either has more than eight supplied words in a sentence, those with the same written dependents
+  are paired first. If more than eight are still left, the pairing is an estimate.
 - A supplied word that only the student has counts as one more link, which doesn't agree. So spelling
   can change the total: a misplaced supplied word is one mistake if it's spelled as the teacher's
   (3 of 4), and two if it isn't, one missing and one extra (3 of 5). It can also change which words

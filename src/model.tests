@@ -126,7 +126,7 @@ test "the score counts the words that have the same head" (draws: Few<Draw>, shi
     == wrong.map(at => some(at + 1))
 }
 
-fn with_supplied_moved(draws: [Draw]) -> List<Draw> {
+pub fn with_supplied_moved(draws: [Draw]) -> List<Draw> {
   draws.map(draw => Draw { ..draw, place: if draw.is_supplied { ~draw.place } else { draw.place } })
 }
 

@@ -1,6 +1,6 @@
 // Works out which of a student's words is which of the teacher's. Written words pair by position.
 // A supplied word has no position and its spelling is a guess, so it pairs by its links.
-part supplied
+part searching, supplied
 
 import ./analysis { Analysis }
 import ./likeness { Free, Side, trait_count }

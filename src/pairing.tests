@@ -1,11 +1,20 @@
-import ./model { Draw, Few, analysis_of, other_tree }
+import ./model { Draw, Few, analysis_of, other_tree, with_supplied_moved }
 import ./samples { analyzed }
 
-// Lists the teacher's supplied words, each with the student's word for it.
+// What `pair` falls back on for a sentence with too many supplied words to search.
+fn estimated(teacher: Analysis, student: Analysis) -> Pairs {
+  written = pair_written(teacher.words, student.words)
+  pair_by_estimate(written, unspelled(teacher), unspelled(student))
+}
+
+// Lists the teacher's supplied words, each with the student's word for it. Any pair that the
+// estimate makes has to be among them.
 fn supplied_pairs(hers: Str, theirs: Str) -> Text {
   (teacher, student) = (analyzed(hers), analyzed(theirs))
+  estimate = estimated(teacher, student).to_student
   var listed = List<Text>()
   for at, paired in pair(teacher, student).to_student {
+    expect estimate[at] is none or estimate[at] == paired
     word = teacher.words[at]
     counterpart = if paired is some(other) { student.words[other].spelling } else { "none" }
     if word.origin == :supplied { listed.push("{word.spelling}={counterpart}") }
@@ -75,4 +84,22 @@ test "the pairing that uses spelling never has to be set aside" (
   student = analysis_of(other_tree(draws, extras, shift), spellings.1)
   written = pair_written(teacher.words, student.words)
   expect pair(teacher, student) == pair_by_links_and_spelling(written, teacher, student)
+}
+
+fn estimated_agreement(hers: [Draw], theirs: [Draw]) -> Int {
+  (teacher, student) = (analysis_of(hers), analysis_of(theirs))
+  estimated(teacher, student).count_agreeing(teacher, student)
+}
+
+test "the estimate gives a right answer full marks, and ignores where words are typed" (
+  draws: Few<Draw>,
+  extras: Few<Draw>,
+  shift: u8,
+) {
+  expect estimated_agreement(draws, with_supplied_moved(draws)) == draws.size + 1
+
+  theirs = other_tree(draws, extras, shift)
+  agreed = estimated_agreement(draws, theirs)
+  expect estimated_agreement(draws, with_supplied_moved(theirs)) == agreed
+  expect estimated_agreement(with_supplied_moved(draws), theirs) == agreed
 }

@@ -1,7 +1,34 @@
-// Pairs the supplied words. Nothing is proved of how well this does, only that it undoes no pair.
+// Pairs the supplied words: by a search if there are few, and otherwise by an estimate. Nothing is
+// proved of how well this does, only that it undoes no pair.
 part of pairing
 
 fn pair_by_links(written: Pairs, teacher: Side, student: Side) -> Pairs {
+  claim result.keeps(written)
+
+  var pairs = written
+  if not pairs.has_few_free() { pair_undisputed(edit pairs, teacher, student) }
+  if not pairs.has_few_free() { return pair_by_estimate(written, teacher, student) }
+
+  pair_by_search(edit pairs, teacher, student)
+  pairs
+}
+
+// Pairs the supplied words that have just the same written words depending on them.
+fn pair_undisputed(edit pairs: Pairs, teacher: Side, student: Side) {
+  claim pairs.keeps(old pairs)
+
+  var hers = Map<Size, Text>(), theirs = Map<Size, Text>()
+  for word, paired in pairs.to_student {
+    other = paired else continue
+    if teacher.tree.heads[word] is some(head) { hers.get_or_insert(head, "").add("{word} ") }
+    if student.tree.heads[other] is some(head) { theirs.get_or_insert(head, "").add("{word} ") }
+  }
+
+  pair_alike(edit pairs, hers.keys(), theirs.keys(), word => hers[word], word => theirs[word])
+}
+
+// This is quick for any number of words, but it can miss the best pairing.
+fn pair_by_estimate(written: Pairs, teacher: Side, student: Side) -> Pairs {
   claim result.keeps(written)
 
   var pairs = written
