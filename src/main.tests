@@ -85,3 +85,10 @@ test "input that can't be read exits with 2" with scenarios {
     expect run_command("links verses").exit_code == 2
   })
 }
+
+test "a comment doesn't swallow the line after a word processor's line break" with scenarios {
+  with_tool(() => {
+    expect run_command("outline -r rules -", input: "[S [V ἦν] # note\u{2028}ὁ λόγος\n]")
+      == CommandResult { stdout: "Sentence 1\n  1-3  main  ἦν ὁ λόγος\n" }
+  })
+}
