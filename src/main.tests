@@ -92,3 +92,15 @@ test "a comment doesn't swallow the line after a word processor's line break" wi
       == CommandResult { stdout: "Sentence 1\n  1-3  main  ἦν ὁ λόγος\n" }
   })
 }
+
+test "whatever ends the lines of the files, they're read alike" with scenarios {
+  line_end = each("\r\n", "\r", "\u{b}", "\u{c}", "\u{85}", "\u{2028}", "\u{2029}")
+  rules_text = "# mine\n{sample_rules}\n{each("", "\nphrase")}"
+  text = "# week 1\n{verses}\n\n[S [V α] # note\nβ]\n{each("[X α β]", "]")}"
+  with_tool(() => {
+    write_file("rules", rules_text)
+    expected = run_command("links -r rules -", input: text)
+    write_file("rules", rules_text.replace("\n", line_end))
+    expect run_command("links -r rules -", input: text.replace("\n", line_end)) == expected
+  })
+}
