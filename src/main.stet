@@ -4,6 +4,7 @@ import io
 import system
 import ./compare
 import ./document { Document }
+import ./line_ends
 import ./links
 import ./outline
 import ./rules { Rules }
@@ -37,7 +38,8 @@ fn read_text(name: Str, path: Path?) -> Text {
     fail BadInput { message: "phrases: {e}" }
   }
 
-  contents.into_text() else fail BadInput { message: "{name}: this isn't UTF-8 text" }
+  text = contents.utf8() else fail BadInput { message: "{name}: this isn't UTF-8 text" }
+  line_ends.unify(text)
 }
 
 fn read_rules(file: cli.File) -> Rules {
