@@ -122,3 +122,11 @@ test "each lone mark joins the word that the notes say" (before: List<Piece>, af
     word => "{if word.origin == :supplied { "*" } else { "" }}{word.spelling}"
   ) == expected
 }
+
+test "a comment after a title isn't part of it" {
+  expect parse("= John 11:35 # easy\n[S ἐδάκρυσεν]")[0].title == "John 11:35"
+}
+
+test "a comment that touches a word isn't taken for more words" {
+  expect mistake_in("[S [V ἦν],# my note\n]").starts_with("1:11: a # needs a space before it")
+}
