@@ -130,3 +130,33 @@ test "a comment after a title isn't part of it" {
 test "a comment that touches a word isn't taken for more words" {
   expect mistake_in("[S [V ἦν],# my note\n]").starts_with("1:11: a # needs a space before it")
 }
+
+// Each sentence's title and words.
+fn contents(text: Str) -> List<(Text?, List<Word>)> {
+  parse(text).map(sentence => (sentence.title, sentence.words))
+}
+
+test "a comment at the end of any line changes nothing, or is refused for touching a word" (
+  note: List<Piece>,
+) {
+  var lines: List<Text> = [
+    "",
+    "= Acts 1:5",
+    "[S [V α]",
+    "β",
+    "*γ",
+    "[N δ],",
+    `\[ε\]`,
+    "]",
+    "= Exercise #3",
+    "[S ζ]",
+  ]
+  expected = contents(lines.join("\n"))
+  (at, gap) = (each(0..lines.size), each(" ", ""))
+  lines[at] += "{gap}#{note.map(piece => piece.typed.trim()).join(" ")}"
+  if gap == "" and 3 <= at <= 6 {
+    expect mistake_in(lines.join("\n")).contains("a # needs a space before it")
+  } else {
+    expect contents(lines.join("\n")) == expected
+  }
+}
