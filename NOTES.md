@@ -30,8 +30,9 @@ SPEC.md is a brief, so these were decided without the teacher. README.md has the
 - Punctuation that stands alone isn't a word. It joins the written word before it, or the next one
   if it opens something (as `«` does) or begins the sentence.
 - A line ends at LF, CR, CR LF, a form feed or a word processor's line break, in every file.
-- Unbalanced brackets, a bad label, a control character or a sentence with no written word refuse
-  the whole file. A bad tag or an empty bracket is reported like a phrase, for its sentence alone.
+- Unbalanced brackets, a bad label, a control character, a `*` or `#` inside a word, or a sentence
+  with no written word refuse the whole file.
+- A bad tag or an empty bracket is reported like a phrase, for its sentence alone.
 - A tag that's used only once is reported, since it's likely a typing mistake.
 - A word's role is that of the largest phrase that it leads. Roles on smaller ones only guide rules.
 - `first` and `last` go by where each member begins.

@@ -127,19 +127,27 @@ fn ends_token(c: Char) -> Bool { c.is_space() or c is '[' | ']' }
 fn read_title(edit input: scan.Scanner) -> Text {
   claim if succeeds { ahead(input) == after_line(ahead(old input)) }
 
-  start = input.offset()
+  var typed = ""
   while input.peek() is some(c) and not is_line_end(c) {
     invariant after_line(ahead(input)) == after_line(ahead(old input))
 
     if is_control(c) { fail input.error("this is a control character") }
+    if c == '[' {
+      fail input.error("a title needs a line of its own, with no [")
+    }
+
     _ = input.next()
+
+    // A # before a digit is part of the title, as in `Exercise #3`.
+    if c == '#' and not (input.peek() is some(next) and next.is_digit()) {
+      skip_comment(edit input)
+    } else {
+      typed.push_char(if c == '\\' { read_escaped(edit input) } else { c })
+    }
   }
 
-  title = unicode.words(input.text_since(start))
+  title = unicode.words(typed)
   if title.is_empty() { fail input.error("expected a title after =") }
-  if title.any(part => part.has('[')) {
-    fail input.error("a title needs a line of its own, with no [")
-  }
 
   title.join(" ")
 }
@@ -234,6 +242,13 @@ fn read_word(edit input: scan.Scanner) -> Typed {
       fail input.error("a * has to begin its supplied word. For a written one, type \\*")
     }
 
+    // Otherwise the words of a comment, as in `ἦν,# my note`, would pass for written ones.
+    if c == '#' {
+      fail input.error(
+        "a # needs a space before it to begin a comment. For a written one, type \\#"
+      )
+    }
+
     if is_control(c) { fail input.error("this is a control character") }
     _ = input.next()
     spelling.push_char(if c == '\\' { read_escaped(edit input) } else { c })
@@ -244,7 +259,9 @@ fn read_word(edit input: scan.Scanner) -> Typed {
 
 // Reads the character after a backslash.
 fn read_escaped(edit input: scan.Scanner) -> Char {
-  claim if succeeds { [result] + ahead(input) == ahead(old input) }
+  claim if succeeds {
+    [result] + ahead(input) == ahead(old input) and not is_line_end(result)
+  }
 
   backslash = input.offset() - 1
   match input.next() {

@@ -77,7 +77,7 @@ table Piece     | typed: Str   | spelling: Str | sort: Sort {
   word          | "λόγος"      | "λόγος"       | :word
   elided        | "«ἀλλ’"      | "«ἀλλ’"       | :word
   escaped       | `\[τοῦ\]\\`  | `[τοῦ]\`      | :word
-  with_signs    | "α#β=γ"      | "α#β=γ"       | :word
+  with_signs    | `α\#β=γ`     | "α#β=γ"       | :word
   bracketed     | "[N θεός·]"  | "θεός·"       | :word
   supplied      | "*ἦν,"       | "ἦν,"         | :supplied
   star          | "[V *]"      | ""            | :supplied
@@ -125,6 +125,10 @@ test "each lone mark joins the word that the notes say" (before: List<Piece>, af
 
 test "a comment after a title isn't part of it" {
   expect parse("= John 11:35 # easy\n[S ἐδάκρυσεν]")[0].title == "John 11:35"
+}
+
+test "a title keeps a # that's escaped or that begins a number" {
+  expect parse("= Exercise #3 \\#b # [easy]\n[S ἦν]")[0].title == "Exercise #3 #b"
 }
 
 test "a comment that touches a word isn't taken for more words" {
