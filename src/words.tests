@@ -22,3 +22,8 @@ test "a key keeps accents and breathings" {
   expect key_of("τίς") != key_of("τις")
   expect key_of("αὑτοῦ") != key_of("αὐτοῦ")
 }
+
+test "a breathing that's typed before a capital is the capital's" {
+  expect key_of("\u{1fbf}Ιησοῦς") == key_of("Ἰησοῦς")
+  expect key_of("\u{1ffe}Η") != key_of("\u{1fbf}Η")
+}
