@@ -27,3 +27,33 @@ test "a breathing that's typed before a capital is the capital's" {
   expect key_of("\u{1fbf}Ιησοῦς") == key_of("Ἰησοῦς")
   expect key_of("\u{1ffe}Η") != key_of("\u{1fbf}Η")
 }
+
+// The signs that stand before a capital, and the accents that they stand for.
+table Sign          | typed: Str         | accents: Str {
+  smooth            | "\u{1fbf}"         | "\u{313}"
+  koronis           | "\u{1fbd}"         | "\u{313}"
+  rough             | "\u{1ffe}"         | "\u{314}"
+  smooth_grave      | "\u{1fcd}"         | "\u{313}\u{300}"
+  smooth_acute      | "\u{1fce}"         | "\u{313}\u{301}"
+  smooth_circumflex | "\u{1fcf}"         | "\u{313}\u{342}"
+  rough_grave       | "\u{1fdd}"         | "\u{314}\u{300}"
+  rough_acute       | "\u{1fde}"         | "\u{314}\u{301}"
+  rough_circumflex  | "\u{1fdf}"         | "\u{314}\u{342}"
+  rough_then_oxia   | "\u{1ffe}\u{1ffd}" | "\u{314}\u{301}"
+  tonos             | "\u{384}"          | "\u{301}"
+}
+
+test "two spellings have one key just when their accents are the same, however they're encoded" {
+  (sign, other) = (each(Sign.all), each(Sign.all))
+  letter = each("Α", "Ε", "Η", "Ι", "Ο", "Υ", "Ω", "Ρ", "ῌ", "ο")
+  apart = "«{sign.typed}{letter}ς,"
+  joined = unicode.nfc("{letter}{other.accents}ς")
+  for spelling in [apart, unicode.nfc(apart), unicode.nfd(apart)] {
+    expect (key_of(spelling) == key_of(joined)) == (sign.accents == other.accents)
+  }
+}
+
+test "such a sign is still punctuation where it marks an elision or a quotation" {
+  expect key_of("ἀπ\u{1fbf}") == key_of("ἀπ’") and key_of("\u{1fbf}γώ") == key_of("’γώ")
+  expect key_of("\u{1ffe}αὐτός\u{1fbf}") == key_of("αὐτός")
+}
