@@ -1,5 +1,6 @@
 // The words of a sentence, and how each one is named in the output.
 import unicode
+import ./accents
 
 pub type Origin = written | supplied
 
@@ -76,7 +77,7 @@ pub fn Word.shown(self) -> Text {
 // how their keyboards encode an accent. The accents themselves count.
 pub fn Word.key(self) -> Text {
   var letters = ""
-  for c in @spelling.chars {
+  for c in accents.attach_leading(@spelling).chars {
     if not is_punctuation(c) { letters.push_char(c) }
   }
 

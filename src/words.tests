@@ -40,6 +40,8 @@ table Sign          | typed: Str         | accents: Str {
   rough_acute       | "\u{1fde}"         | "\u{314}\u{301}"
   rough_circumflex  | "\u{1fdf}"         | "\u{314}\u{342}"
   rough_then_oxia   | "\u{1ffe}\u{1ffd}" | "\u{314}\u{301}"
+  rough_then_varia  | "\u{1ffe}\u{1fef}" | "\u{314}\u{300}"
+  rough_then_tilde  | "\u{1ffe}\u{1fc0}" | "\u{314}\u{342}"
   tonos             | "\u{384}"          | "\u{301}"
 }
 
