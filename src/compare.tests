@@ -78,3 +78,12 @@ test "the total adds up the sentences, in whatever order they're answered" (answ
   expect compared(hers, theirs).last_items(2)
     == ["Total: {total.text()}", "{answers.all(answer => answer == :right)}"]
 }
+
+test "titles pair however their accents are encoded, and in either case" {
+  title = each("Ἰω\u{1f71}ννης 1", "Ἰωα\u{301}ννης 1", "\u{1fbf}Ιωάννης 1", "ἰωάννης 1")
+  expect compared("= Ἰω\u{3ac}ννης 1\n[S α]", "= {title}\n[S α]").last() == "true"
+}
+
+test "a title's punctuation still counts" {
+  expect compared("= 1:15\n[S α]\n= 11:5\n[S β]", "= 11:5\n[S β]\n= 1:15\n[S α]").last() == "true"
+}
