@@ -40,6 +40,7 @@ SPEC.md is a brief, so these were decided without the teacher. README.md has the
   so its link doesn't say whether it's shared.
 - A student's text has to be the teacher's, apart from punctuation, case and how accents are encoded.
   A sentence that's miscopied, missing or reported earns none of its links.
+- Titles pair whatever their case and however their accents are encoded. Their punctuation counts.
 - A sentence that only the student has, or that's reported in the teacher's file, is named and left
   out of the score.
 - Where several pairings of the supplied words make the most links agree, roles decide, then the

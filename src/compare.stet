@@ -1,4 +1,6 @@
 // Compares a student's file with the teacher's, sentence by sentence.
+import unicode
+import ./accents
 import ./analysis { Analysis }
 import ./document { Document, Entry }
 import ./grading { Score }
@@ -45,9 +47,12 @@ pub fn compare(teacher: Document, student: Document) -> Comparison {
   Comparison { text: sections.join("\n"), is_same: total.is_perfect() and left_out == 0 }
 }
 
-// Sentences with the same name pair up in order.
+// Sentences with the same name pair up in order. As with words, case and how accents are encoded
+// don't count.
 fn name(entry: Entry, by_title: Bool) -> Text {
-  if by_title { entry.heading() } else { "" }
+  if not by_title { return "" }
+
+  unicode.name_key(entry.heading().words().map(word => accents.attach_leading(word)).join(" "))
 }
 
 // An answer that can't be compared earns none of its sentence's links.
