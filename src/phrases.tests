@@ -57,3 +57,8 @@ test "a phrase with no words is reported" {
   expect joined("[S α [V]]") == "[V] has no words of its own"
   expect joined("[S [A@a α] [B [@a β]]]") == "[B] has no words of its own"
 }
+
+test "so is a piece with nothing in it" {
+  expect joined("[S [NP@a πνεύματι] βαπτισθήσεσθε [@a] ἁγίῳ]") == "[@a] has no words of its own"
+  expect joined("[S [NP@a] πνεύματι βαπτισθήσεσθε [@a ἁγίῳ]]") == "[NP@a] has no words of its own"
+}
