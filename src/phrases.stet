@@ -89,6 +89,11 @@ pub fn join(sentence: Sentence) -> Joined {
       and every node in result.node_of { sentence.words.size <= node < result.nodes.size }
   }
 
+  // No bracket is empty, even if its phrase has words in another piece.
+  claim if succeeds {
+    every at in 0..sentence.brackets.size { holds_something(sentence, at) }
+  }
+
   // Two brackets are one phrase just when they have the same tag, wherever they stand.
   claim if succeeds {
     every one, node in result.node_of {
@@ -157,6 +162,11 @@ pub fn join(sentence: Sentence) -> Joined {
 
   gather_members(edit nodes, word_count)
   Joined { nodes, node_of }
+}
+
+spec fn holds_something(sentence: Sentence, at: Int) -> Bool {
+  (any holder in sentence.holders { holder == at })
+    or any inner in sentence.brackets { inner.outer == at }
 }
 
 spec fn agrees(piece: Label, whole: Label) -> Bool {
