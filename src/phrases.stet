@@ -136,6 +136,7 @@ pub fn join(sentence: Sentence) -> Joined {
     }
   }
 
+  refuse_empty_brackets(sentence)
   brackets = sentence.brackets
   word_count = sentence.words.size
   owners = find_owners(brackets)
@@ -167,6 +168,31 @@ pub fn join(sentence: Sentence) -> Joined {
 spec fn holds_something(sentence: Sentence, at: Int) -> Bool {
   (any holder in sentence.holders { holder == at })
     or any inner in sentence.brackets { inner.outer == at }
+}
+
+fn refuse_empty_brackets(sentence: Sentence) {
+  claim if succeeds {
+    every at in 0..sentence.brackets.size { holds_something(sentence, at) }
+  }
+
+  var filled = Set.of(sentence.holders), problems = List<Problem>()
+  for bracket in sentence.brackets {
+    invariant every at in filled { holds_something(sentence, at) }
+
+    if bracket.outer is some(outer) { filled.add(outer) }
+  }
+
+  for at, bracket in sentence.brackets {
+    if filled.has(at) { continue }
+
+    tag = if bracket.tag is some(name) { "@{name}" } else { "" }
+    problems.push(Problem {
+      offset: bracket.offset,
+      message: "[{bracket.label?.text() else ""}{tag}] has no words of its own",
+    })
+  }
+
+  refuse_if_any(problems)
 }
 
 spec fn agrees(piece: Label, whole: Label) -> Bool {
