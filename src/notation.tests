@@ -164,3 +164,7 @@ test "a comment at the end of any line changes nothing, or is refused for touchi
     expect contents(lines.join("\n")) == expected
   }
 }
+
+test "a straight quotation mark opens the word that it's typed against" {
+  expect words_of(`[S [V λέγει] "[V ἔρχου]"]`) == `1=λέγει 2="ἔρχου"`
+}
