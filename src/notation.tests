@@ -168,3 +168,11 @@ test "a comment at the end of any line changes nothing, or is refused for touchi
 test "a straight quotation mark opens the word that it's typed against" {
   expect words_of(`[S [V λέγει] "[V ἔρχου]"]`) == `1=λέγει 2="ἔρχου"`
 }
+
+test "a word's marks stay on it whether they're typed inside its brackets or against them" {
+  marks = ["", "\"", "'", "«", "»", "„", "“", "(", ")", "⸀", "⸂", "—", "·", `\[`, `\]`]
+  (before, after) = (each(marks), each(marks))
+  (opening, closing) = each(("[N ", "]"), ("[NP [N ", "]]"))
+  expect words_of("[S [V α] {before}{opening}β{closing}{after} [N γ]]")
+    == words_of("[S [V α] {opening}{before}β{after}{closing} [N γ]]")
+}
