@@ -27,8 +27,9 @@ SPEC.md is a brief, so these were decided without the teacher. README.md has the
    so long as its links stay the same.
 
 ## Other rules that a user would notice
-- Punctuation that stands alone isn't a word. It joins the written word before it, or the next one
-  if it opens something (as `«` does) or begins the sentence.
+- Punctuation that stands alone isn't a word. Typed against just one neighbor's bracket, it joins
+  the written word on that side. Otherwise it joins the one before it, or the next one if it opens
+  something (as `«` does) or begins the sentence.
 - A line ends at LF, CR, CR LF, a form feed or a word processor's line break, in every file.
 - Unbalanced brackets, a bad label, a control character, a `*` or `#` inside a word, or a sentence
   with no written word refuse the whole file.

@@ -183,7 +183,11 @@ fn read_sentence(edit input: scan.Scanner, title: Text?) -> Sentence {
         _ = input.eat("]")
         innermost = brackets[open].outer
       }
-      else => draft.add(read_word(edit input), open)
+      else => {
+        follows_bracket = input.text[..input.offset()].ends_with("]")
+        word = read_word(edit input)
+        draft.add(word, open, leaning(follows_bracket, input.peek() == '['))
+      }
     }
   }
 
@@ -270,6 +274,22 @@ fn read_escaped(edit input: scan.Scanner) -> Char {
   }
 }
 
+// Which neighbor something is typed against, if it touches just one of them.
+type Leaning = back | forward | neither
+
+table leaning(follows_bracket: Bool, precedes_bracket: Bool) -> Leaning {
+  true  | false => :back
+  false | true  => :forward
+  _     | _     => :neither
+}
+
+// A mark such as " doesn't say whether it opens or closes, so where it's typed comes first.
+fn opens(marks: Str, leans: Leaning) -> Bool {
+  if leans != :neither { return leans == :forward }
+
+  marks.char_list().any(c => unicode.category(c) is :open_punctuation | :initial_punctuation)
+}
+
 // The words of a sentence so far. Punctuation that stands alone isn't a word, so it joins the
 // written word before it, or waits for the next one if it opens something.
 type Draft {
@@ -292,7 +312,7 @@ spec fn Draft.is_sound(self) -> Bool {
     and if @last_written is some(last) { is_last_written(@words, last) } else { true }
 }
 
-fn Draft.add(edit self, take word: Typed, holder: Size) {
+fn Draft.add(edit self, take word: Typed, holder: Size, leans: Leaning) {
   proved require @is_sound() and @holders.size == @words.size
   claim @is_sound() and @holders.size == @words.size
   claim @holders == old @holders or @holders == old @holders + [holder]
@@ -305,7 +325,7 @@ fn Draft.add(edit self, take word: Typed, holder: Size) {
 
   if word.origin == :written {
     if word.spelling.char_list().all(c => is_punctuation(c)) {
-      return @add_punctuation(word.spelling)
+      return @add_punctuation(word.spelling, leans)
     }
 
     word.spelling = replace(edit @waiting, "") + word.spelling
@@ -316,16 +336,14 @@ fn Draft.add(edit self, take word: Typed, holder: Size) {
   @holders.push(holder)
 }
 
-fn Draft.add_punctuation(edit self, marks: Str) {
+fn Draft.add_punctuation(edit self, marks: Str, leans: Leaning) {
   proved require @is_sound() and letters(chars_of(marks)).size == 0
   claim @is_sound() and @words.size == old @words.size and @holders == old @holders
   claim written_text(typed_tokens(@words)) + chars_of(@waiting)
     == written_text(typed_tokens(old @words)) + chars_of(old @waiting) + chars_of(marks)
   claim bare_words(typed_tokens(@words)) == bare_words(typed_tokens(old @words))
 
-  opens =
-    marks.char_list().any(c => unicode.category(c) is :open_punctuation | :initial_punctuation)
-  if @last_written is some(last) and not opens and @waiting.is_empty() {
+  if @last_written is some(last) and not opens(marks, leans) and @waiting.is_empty() {
     attach(edit @words, last, marks)
   } else {
     @waiting += marks
