@@ -14,6 +14,15 @@ SPEC.md is a brief, so these were decided without the teacher. README.md has the
 - **Is an estimate good enough for a sentence with more than eight supplied words?** Trying every
   pairing would take too long, so a wrong answer there can earn less than it might, and where its
   words are typed can change its total. The alternative is to leave such a sentence for her to mark.
+- **Should a skipped sentence cost a student the ones after it?** It does if any sentence has no
+  title, or if they share one, since those pair in order. Each is then shown as a different text and
+  earns nothing. The alternative is to pair sentences by their words.
+- **Should a role on a phrase's leading member count as the phrase's?** It doesn't. In
+  `[NP [N:subject λόγος]]` the role isn't printed or graded, and a student who writes that for her
+  `[NP:subject λόγος]` has another role. The alternative is to use it where the phrase has none.
+- **Should a dash or a comma part two words, and should a verse number be a word?** Only spaces and
+  brackets part words, so `λόγος—καὶ` is one word. A `16` inside the brackets is a word, and takes a
+  position. The alternative is to split the first and skip the second.
 
 ## Rules that must always hold
 1. Every word that I wrote appears exactly once, spelled as I wrote it and at its original position.
