@@ -87,3 +87,99 @@ test "titles pair however their accents are encoded, and in either case" {
 test "a title's punctuation still counts" {
   expect compared("= 1:15\n[S α]\n= 11:5\n[S β]", "= 11:5\n[S β]\n= 1:15\n[S α]").last() == "true"
 }
+
+type Few<T> = List<T> where it.size <= 6
+
+table Title | line: Str | key: Str {
+  untitled  | ""        | ""
+  john      | "= John"  | "john"
+  shouted   | "= JOHN"  | "john"
+  luke      | "= Luke"  | "luke"
+}
+
+table Verse | typed: Str      | text: Int {
+  plain     | "[V α] β"       | 1
+  retyped   | "[V «Α»] *δ β." | 1
+  reported  | "[X α β]"       | 1
+  joined    | "[V αβ]"        | 2
+  longer    | "[V α] β γ"     | 3
+  reversed  | "[X β α]"       | 4
+}
+
+data Drawn { title: Title, verse: Verse }
+
+// Each sentence has a role and marks of its own, so that a section shows which one was graded.
+fn file_of(sentences: [Drawn], author: Str) -> Document {
+  var text = ""
+  for at, drawn in sentences {
+    marks = "!".repeat(at)
+    text += "{drawn.title.line}\n[S:{author}{at} {marks}{drawn.verse.typed}{marks}]\n"
+  }
+
+  document.read(author, text, rules.parse(sample_rules))
+}
+
+// The student's sentence for each of the teacher's, by the three rounds in README.md.
+fn answers_by_rounds(hers: [Drawn], theirs: [Drawn]) -> List<Int?> {
+  all_titled = hers.all(one => one.title != :untitled) and theirs.all(one => one.title != :untitled)
+  var answers = List<Int?>.filled(hers.size, none)
+  for round in 1..=3 {
+    for at, one in hers {
+      for other_at, other in theirs {
+        same_title = one.title != :untitled and one.title.key == other.title.key
+        same_text = one.verse.text == other.verse.text
+        fits = [same_title and same_text, same_text, same_title or not all_titled][round - 1]
+        if fits and answers[at] is none and not answers.has(other_at) { answers[at] = other_at }
+      }
+    }
+  }
+
+  answers
+}
+
+test "sentences pair in three rounds, and each that's left is named" (
+  hers: Few<Drawn>,
+  theirs: Few<Drawn>,
+) {
+  (teacher, student) = (file_of(hers, "t"), file_of(theirs, "s"))
+  answers = answers_by_rounds(hers, theirs)
+  sections = compare(teacher, student).text.replace("\n\n", "\n|").split('|').list()
+  for at, entry in teacher.entries {
+    expect sections[at]
+      == if entry.analysis is some(key) {
+        (score, details) = grade_answer(key, answers[at].map(answer => student.entries[answer]))
+        "{entry.heading()}: {score.text()}\n{details}"
+      } else {
+        "{entry.heading()}: left out, as the teacher's sentence wasn't analyzed\n"
+      }
+  }
+
+  expect sections[hers.size..sections.size - 1].map(section => "{section}").sorted()
+    == student.entries
+      .filter(entry => not answers.has(entry.number - 1))
+      .map(entry => "{entry.heading()}: left out, as only the student has it\n")
+      .sorted()
+}
+
+test "a right answer earns its links, whatever else is skipped, added, moved or retitled" (
+  hers: (Few<Drawn>, Title, Few<Drawn>),
+  theirs: (Few<Drawn>, Title, Few<Drawn>),
+) {
+  var files = List<Text>()
+  for (before, title, after) in [hers, theirs] {
+    (opening, closing) = (
+      before.map(drawn => "{drawn.title.line}\n[S {drawn.verse.typed}]\n").join(""),
+      after.map(drawn => "{drawn.title.line}\n[S {drawn.verse.typed}]\n").join(""),
+    )
+    files.push("{opening}{title.line}\n[S [V ω] ω ω ω ω ω ω]\n{closing}")
+  }
+
+  heading = if hers.1 == :untitled { "Sentence {hers.0.size + 1}" } else { "{hers.1.line[2..]}" }
+  expect compared(files[0], files[1]).has("{heading}: 7 of 7 links agree")
+}
+
+test "the student's extras come last, and together if they share a title" {
+  expect compared("= A\n[S α]", "= B\n[S β]\n= C\n[S γ]\n= A\n[S α]\n= b\n[S δ]")
+      .map(line => line.cut(':').0)
+    == ["A", "B", "b", "C", "Total", "false"]
+}
