@@ -14,9 +14,6 @@ SPEC.md is a brief, so these were decided without the teacher. README.md has the
 - **Is an estimate good enough for a sentence with more than eight supplied words?** Trying every
   pairing would take too long, so a wrong answer there can earn less than it might, and where its
   words are typed can change its total. The alternative is to leave such a sentence for her to mark.
-- **Should a skipped sentence cost a student the ones after it?** It does if any sentence has no
-  title, or if they share one, since those pair in order. Each is then shown as a different text and
-  earns nothing. The alternative is to pair sentences by their words.
 - **Should a role on a phrase's leading member count as the phrase's?** It doesn't. In
   `[NP [N:subject λόγος]]` the role isn't printed or graded, and a student who writes that for her
   `[NP:subject λόγος]` has another role. The alternative is to use it where the phrase has none.
@@ -34,6 +31,9 @@ SPEC.md is a brief, so these were decided without the teacher. README.md has the
    that depends on something else is always shown.
 7. How a supplied word is spelled never changes how many links agree, and nor does where it's typed,
    so long as its links stay the same.
+8. If my file and the student's each have a text once, those two sentences are paired, whatever else
+   is skipped, added, moved or retitled.
+9. No sentence pairs twice, and each one in either file is paired or named.
 
 ## Other rules that a user would notice
 - Punctuation that stands alone isn't a word. Typed against just one neighbor's bracket, it joins
@@ -51,8 +51,9 @@ SPEC.md is a brief, so these were decided without the teacher. README.md has the
 - A student's text has to be the teacher's, apart from punctuation, case and how accents are encoded.
   A sentence that's miscopied, missing or reported earns none of its links.
 - Titles pair whatever their case and however their accents are encoded. Their punctuation counts.
+  Two sentences with no title don't have the same title, so they can't pair in the first round.
 - A sentence that only the student has, or that's reported in the teacher's file, is named and left
-  out of the score.
+  out of the score. If every sentence has a title, the student's extras that share one are together.
 - Where several pairings of the supplied words make the most links agree, roles decide, then the
   smaller total, then spelling, then the order in which they were typed.
 - If either has more than eight supplied words in a sentence, those with the same written dependents

@@ -3,10 +3,12 @@ import scan
 import ./analysis { Analysis }
 import ./notation
 import ./rules { Rules }
+import ./words { Word }
 
 pub data Entry {
   title: Text?,
-  number: Size,         // its place in the file, from 1
+  number: Size,  // its place in the file, from 1
+  words: List<Word>,
   analysis: Analysis?,  // none if it was reported
 }
 
@@ -16,6 +18,7 @@ pub fn Entry.heading(self) -> Text { @title else "Sentence {@number}" }
 
 spec fn is_entry_for(entry: Entry, sentence: notation.Sentence, rules: Rules) -> Bool {
   entry.title == sentence.title
+    and entry.words == sentence.words
     and if entry.analysis is some(found) {
       analysis.analyze(sentence, rules) returns own and identical(found, own)
     } else {
@@ -41,7 +44,13 @@ pub fn read(file_name: Str, text: Str, rules: Rules) -> Document {
   lines = scan.LineIndex.new(text)
   var entries = List<Entry>(), reports = List<Text>()
   for at, sentence in notation.parse(text) {
-    var entry = Entry { title: sentence.title, number: at + 1, analysis: none }
+    var entry = Entry {
+      title: sentence.title,
+      number: at + 1,
+      words: sentence.words,
+      analysis: none,
+    }
+
     entry.analysis = some(analysis.analyze(sentence, rules)) catch refusal {
       for problem in refusal.problems {
         place = lines.position(problem.offset)

@@ -10,7 +10,7 @@ import ./words { Word, are_numbered }
 pub data OtherText { position: Size, teacher: Text?, student: Text? }
 
 pub type Pairs { pub readonly to_student: List<Size?>, pub readonly to_teacher: List<Size?> }
-  // No word has two counterparts.
+  // No word or sentence has two counterparts.
   claim every hers, paired in @to_student {
     if paired is some(theirs) { theirs < @to_teacher.size and @to_teacher[theirs] == hers }
   }
@@ -18,8 +18,15 @@ pub type Pairs { pub readonly to_student: List<Size?>, pub readonly to_teacher: 
     if paired is some(hers) { hers < @to_student.size and @to_student[hers] == theirs }
   }
 
-// Pairs two words if both are free, and says whether it did.
-fn Pairs.add(edit self, hers: Size, theirs: Size) -> Bool {
+pub fn Pairs.new(her_count: Size, their_count: Size) -> Pairs {
+  Pairs {
+    to_student: List<Size?>.filled(her_count, none),
+    to_teacher: List<Size?>.filled(their_count, none),
+  }
+}
+
+// Pairs the two if both are free, and says whether it did.
+pub fn Pairs.add(edit self, hers: Size, theirs: Size) -> Bool {
   if @to_student[hers] is not none or @to_teacher[theirs] is not none { return false }
 
   @to_student[hers] = theirs
@@ -68,7 +75,7 @@ spec fn pairs_by_position(words: [Word], others: [Word], counterparts: [Size?]) 
 }
 
 // No pair has been undone.
-spec fn Pairs.keeps(self, earlier: Pairs) -> Bool {
+pub spec fn Pairs.keeps(self, earlier: Pairs) -> Bool {
   @to_student.size == earlier.to_student.size
     and @to_teacher.size == earlier.to_teacher.size
     and every hers, paired in earlier.to_student { paired is none or @to_student[hers] == paired }
@@ -206,11 +213,7 @@ fn pair_in_order(hers: [Size], her_count: Size, theirs: [Size], their_count: Siz
   claim every at, word in hers { word < her_count and result.to_student[word] == theirs[at] }
   claim every word, paired in result.to_student { paired is none or hers.has(word) }
 
-  var pairs = Pairs {
-    to_student: List<Size?>.filled(her_count, none),
-    to_teacher: List<Size?>.filled(their_count, none),
-  }
-
+  var pairs = Pairs.new(her_count, their_count)
   for at, word in hers {
     invariant every taken, paired in pairs.to_student { paired is none or hers[..at].has(taken) }
 
