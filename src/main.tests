@@ -225,3 +225,50 @@ test "a reported sentence pairs by its text, and a repeated text pairs in order"
     """
   expect_marked_down(hers, theirs, stdout)
 }
+
+test "a role on a phrase's leading member is graded as the phrase's" with scenarios {
+  hers = """
+    = A
+    [S [V ἐδάκρυσεν] [NP ὁ [N:subject Ἰησοῦς]]]
+    = B
+    [S [V μνημονεύετε] [NP:object τῆς [N γυναικὸς] Λώτ].]
+    """
+  theirs = """
+    = A
+    [S [V ἐδάκρυσεν] [NP:object ὁ [N Ἰησοῦς]]]
+    = B
+    [S [V μνημονεύετε] [NP τῆς [N:object γυναικὸς] Λώτ]]
+    """
+  stdout = """
+    A: 3 of 3 links agree, 1 of them with another role
+         word    teacher                   student
+      3  Ἰησοῦς  → 1 ἐδάκρυσεν as subject  → 1 ἐδάκρυσεν as object
+
+    B: 4 of 4 links agree
+
+    Total: 7 of 7 links agree, 1 of them with another role
+
+    """
+  expect_marked_down(hers, theirs, stdout)
+}
+
+test "it's printed too, unless a clause or the phrase's rule stops it" with scenarios {
+  input = "[S [V:verb ἠγάπησεν] [NP [NP ὁ [N:subject θεὸς]]] [NP:object τὸν [N:noun κόσμον]] "
+    + "[PP [P:head ἐν] [NP τῷ [N:means υἱῷ]]]]"
+  stdout = """
+    Sentence 1
+      1  ἠγάπησεν  root
+      2  ὁ         → 3 θεὸς
+      3  θεὸς      → 1 ἠγάπησεν  subject
+      4  τὸν       → 5 κόσμον
+      5  κόσμον    → 1 ἠγάπησεν  object
+      6  ἐν        → 1 ἠγάπησεν
+      7  τῷ        → 8 υἱῷ
+      8  υἱῷ       → 6 ἐν        means
+
+    """
+  with_tool(() => {
+    write_file("rules", "clause S led by V\nphrase NP led by N, NP\nphrase PP led by :head")
+    expect run_command("links -r rules -", input) == CommandResult { stdout }
+  })
+}

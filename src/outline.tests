@@ -52,3 +52,8 @@ test "a word with no bracket has no label" {
 test "a sentence's own role stands in place of main" {
   expect text(analyzed("[S:question [V ἦν]]"), :clauses) == "  1  question  ἦν\n"
 }
+
+test "a phrase's line has its leading member's role" {
+  expect text(analyzed("[S [V ἦν] [NP ὁ [N:subject λόγος]]]"), :phrases).lines()[1]
+    == "  2-3  subject → 1      ὁ λόγος"
+}
