@@ -84,3 +84,41 @@ test "a coordination with no conjunct is reported" {
 test "a conjunct keeps its own role" {
   expect analyzed("[Coord [N α] [N:object β]]").functions[1].text() == "conjunct:object"
 }
+
+// A phrase around the leading word: the role that it's given, and those that it doesn't take.
+table Layer   | opening: Str | own: Str | stops: Str {
+  plain       | "[NP α"      | ""       | ""
+  with_role   | "[NP:own α"  | "own"    | ""
+  no_rule     | "[X"         | ""       | ""
+  clause      | "[S"         | ""       | "inner own"
+  named       | "[S:own α"   | "own"    | ""
+  coordinated | "[Coord α"   | ""       | "inner own"
+  names_inner | "[PP α"      | ""       | "inner"
+  names_own   | "[AP α"      | ""       | "own"
+}
+
+test "a role rises through any depth until something stops it, and changes no link" (
+  layers: List<Layer>,
+) {
+  leaders = "N, NP, X, S, Coord, PP, AP"
+  rules_text = """
+    clause S led by {leaders}
+    coordination Coord joined by word led by conjunct
+    phrase NP led by {leaders}
+    phrase PP led by {leaders}, :inner
+    phrase AP led by Adj:own, {leaders}
+    """
+  var text = "[N:inner β]", role: Text = "inner"
+  for layer in layers {
+    text = "{layer.opening} {text}]"
+    if layer.own != "" or layer.stops.words().has(role) { role = layer.own }
+  }
+
+  found = analyzed(text, rules_text)
+  expect found.words[found.tree.root].spelling == "β"
+  expect found.functions[found.tree.root].text() == role
+}
+
+test "the rules don't match a role that a phrase only takes from its member" {
+  expect links_of("[S [V α] [NP [N:subject β]]]", "clause S led by :subject, V") == "α>root β>1"
+}

@@ -6,7 +6,7 @@ import ./phrases
 import ./samples { analyzed }
 
 type Few<T> = List<T> where it.size <= 7
-type Role = subject | object
+type Role = subject | object | cause
 type PhraseKind = clause | nominal | coordination
 type WordKind = bare | noun | verb | conjunction
 type Style = first_conjunct | last_conjunct | last_conjunction
@@ -157,6 +157,14 @@ fn Model.top(self, word: Int) -> Int {
   @path(word).first_where(item => @leader(item) == word) else panic("a word leads itself")
 }
 
+// Of the three kinds only an NP takes its leading member's role, and its rule names `object`.
+fn Model.role(self, item: Int) -> Text? {
+  if @items[item].role is not none or @items[item].kind != "NP" { return @items[item].role }
+
+  role = @role(@lead(item) else panic("it's decided"))
+  if role == "object" { none } else { role }
+}
+
 fn Model.head(self, word: Int) -> Int? {
   top = @top(word)
   phrase = try @items[top].outer
@@ -180,8 +188,7 @@ fn Model.name(self, word: Int) -> Text {
 
 fn Model.row(self, word: Int) -> Text {
   link = if @head(word) is some(head) { "→ {@name(head)}" } else { "root" }
-  function =
-    [@part(@top(word)), @items[@top(word)].role else ""].filter(part => part != "").join(":")
+  function = [@part(@top(word)), @role(@top(word)) else ""].filter(part => part != "").join(":")
   "{@name(word)} {link} {function}".trim()
 }
 
@@ -224,7 +231,7 @@ test "a grade shows just the words whose head, coordination or role differs" (
     }
 
     expected.agreed += 1
-    if hers.items[her_top].role is some(wanted) and theirs.items[their_top].role != wanted {
+    if hers.role(her_top) is some(wanted) and theirs.role(their_top) != wanted {
       expected.other_roles += 1
       shown.push(word + 1)
     }
