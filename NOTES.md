@@ -14,9 +14,6 @@ SPEC.md is a brief, so these were decided without the teacher. README.md has the
 - **Is an estimate good enough for a sentence with more than eight supplied words?** Trying every
   pairing would take too long, so a wrong answer there can earn less than it might, and where its
   words are typed can change its total. The alternative is to leave such a sentence for her to mark.
-- **Should a role on a phrase's leading member count as the phrase's?** It doesn't. In
-  `[NP [N:subject λόγος]]` the role isn't printed or graded, and a student who writes that for her
-  `[NP:subject λόγος]` has another role. The alternative is to use it where the phrase has none.
 - **Should a dash or a comma part two words, and should a verse number be a word?** Only spaces and
   brackets part words, so `λόγος—καὶ` is one word. A `16` inside the brackets is a word, and takes a
   position. The alternative is to split the first and skip the second.
@@ -44,7 +41,8 @@ SPEC.md is a brief, so these were decided without the teacher. README.md has the
   with no written word refuse the whole file.
 - A bad tag or an empty bracket is reported like a phrase, for its sentence alone.
 - A tag that's used only once is reported, since it's likely a typing mistake.
-- A word's role is that of the largest phrase that it leads. Roles on smaller ones only guide rules.
+- A word's role is that of the largest phrase that it leads, whether it's typed there or taken from a
+  member. A rule names a role if any of its choices has it, used or not. A report quotes roles as typed.
 - `first` and `last` go by where each member begins.
 - A word outside a coordination that modifies all of it depends on the coordination's leading word,
   so its link doesn't say whether it's shared.

@@ -2,7 +2,7 @@
 import ./choosing { Outcome }
 import ./coordination { Part, Standing, find_standings }
 import ./labels { Label }
-import ./meaning { follows_rules, has_leader, is_chosen, is_linked }
+import ./meaning { follows_rules, has_leader, is_chosen, is_linked, role_of }
 import ./notation { Sentence }
 import ./phrases { Node, Problem }
 import ./rules { Rules }
@@ -11,7 +11,7 @@ import ./words { Word }
 
 // What a word does in its sentence.
 pub data Function {
-  label: Label,  // of the largest phrase that the word leads
+  label: Label,  // of the largest phrase that the word leads, whose role may be a member's
   part: Part,    // that phrase's, in the one around it
   leads_clause: Bool = false,
 }
@@ -84,7 +84,7 @@ fn link_words(words: [Word], nodes: [Node], standings: [Standing], rules: Rules)
   linked
 }
 
-// A word has the label and the part of the largest node that it leads.
+// A word has the kind, the role and the part of the largest node that it leads.
 spec fn are_functions(
   nodes: [Node],
   standings: [Standing],
@@ -93,7 +93,8 @@ spec fn are_functions(
   functions: [Function],
 ) -> Bool {
   has_tops(linked) and functions.size == linked.tops.size and every word, top in linked.tops {
-    functions[word].label == nodes[top].label
+    functions[word].label.kind == nodes[top].label.kind
+      and functions[word].label.role == role_of(nodes, rules, linked, top)
       and functions[word].part == standings[top].part
       and functions[word].leads_clause
         == leads_clause_before(nodes, rules, linked, word, nodes.size)
@@ -121,13 +122,18 @@ fn find_functions(
   linked: Tree,
 ) -> List<Function> {
   proved require has_tops(linked) and linked.leaders.size == nodes.size == standings.size
+  proved require linked.leads.size == nodes.size
   claim are_functions(nodes, standings, rules, linked, result)
 
-  var functions =
-    linked.tops.map(top => Function { label: nodes[top].label, part: standings[top].part })
+  roles = find_roles(nodes, rules, linked)
+  var functions = linked.tops.map(top => Function {
+    label: Label { kind: nodes[top].label.kind, role: roles[top] },
+    part: standings[top].part,
+  })
+
   for at in functions.size..nodes.size {
     invariant every word, top in linked.tops {
-      functions[word].label == nodes[top].label
+      functions[word].label == Label { kind: nodes[top].label.kind, role: roles[top] }
         and functions[word].part == standings[top].part
         and functions[word].leads_clause == leads_clause_before(nodes, rules, linked, word, at)
     }
@@ -138,6 +144,35 @@ fn find_functions(
   }
 
   functions
+}
+
+// Returns each node's role. The leaders are chosen by now, so the rules never see one that's taken
+// from a member.
+fn find_roles(nodes: [Node], rules: Rules, linked: Tree) -> List<Text?> {
+  proved require linked.leads.size == nodes.size
+  claim result.size == nodes.size
+  claim every at, role in result { role == role_of(nodes, rules, linked, at) }
+
+  var roles = List<Text?>()
+  for at, node in nodes {
+    var role = node.label.role
+    if role is none
+        and at >= linked.heads.size
+        and roles[linked.leads[at]] is some(inner)
+        and takes_role(node.label.kind, inner, rules) {
+      role = inner
+    }
+
+    roles.push(role)
+  }
+
+  roles
+}
+
+// A role that a phrase's rule names, as in `led by :head`, is about the inside of that phrase.
+fn takes_role(kind: Str, role: Str, rules: Rules) -> Bool {
+  rule = rules.by_kind.get(kind) else return true
+  rule.form == :phrase and not rule.choices.any(choice => choice.pattern.role == role)
 }
 
 // Returns the leading member of each node.

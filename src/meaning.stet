@@ -82,10 +82,29 @@ pub spec fn follows_rules(
   linked: Tree,
 ) -> Bool {
   word_count = linked.heads.size
-  linked.leaders.size == nodes.size
+  linked.leaders.size == linked.leads.size == nodes.size
     and (every word in 0..word_count { linked.leaders[word] == word })
     and linked.root == linked.leaders[nodes.size - 1]
     and every phrase in word_count..nodes.size {
-      any lead in 0..phrase { is_linked(nodes, standings, rules, linked, phrase, lead) }
+      linked.leads[phrase] < phrase
+        and is_linked(nodes, standings, rules, linked, phrase, linked.leads[phrase])
     }
+}
+
+// A node's role is the one on its bracket. Failing that it's its leading member's, unless the node
+// is a clause or a coordination, or its rule names that role.
+pub spec fn role_of(nodes: [Node], rules: Rules, linked: Tree, at: Size) -> Text? {
+  decreases at
+
+  label = nodes.get(at)?.label else return none
+  lead = linked.leads.get(at) else return none
+  if label.role is not none or at < linked.heads.size or lead >= at { return label.role }
+
+  role = role_of(nodes, rules, linked, lead)
+  rule = rules.by_kind.get(label.kind) else return role
+  if rule.form != :phrase or any choice in rule.choices { choice.pattern.role == role } {
+    none
+  } else {
+    role
+  }
 }

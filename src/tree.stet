@@ -36,6 +36,7 @@ pub type Tree {
   pub readonly root: Size,
   pub readonly heads: List<Size?>,   // the word that each word depends on
   pub readonly tops: List<Size>,     // the largest node that each word leads
+  pub readonly leads: List<Size>,    // the member that leads each node
   pub readonly leaders: List<Size>,  // the word that leads each node
   ranks: List<Size>,                 // these fall along every link, which rules out a loop
 }
@@ -61,7 +62,7 @@ pub fn Tree.heads_first(self) -> List<Size> {
 
 pub fn link(shape: Shape) -> Tree {
   proved require shape.is_nested()
-  claim result.heads.size == shape.word_count
+  claim result.heads.size == shape.word_count and result.leads == shape.leads
   claim result.root == leader_of(shape.leads, shape.parents.size)
 
   // A member that doesn't lead its phrase depends on the word that leads its host.
@@ -91,7 +92,14 @@ pub fn link(shape: Shape) -> Tree {
   )
 
   ranks = List<Size>.filled_by(shape.word_count, word => rank(shape, tops[word]))
-  Tree { root: leaders[whole], heads, ranks, tops: copy tops[..shape.word_count], leaders }
+  Tree {
+    root: leaders[whole],
+    heads,
+    ranks,
+    tops: copy tops[..shape.word_count],
+    leads: shape.leads,
+    leaders,
+  }
 }
 
 // A node ranks above every node in a larger phrase, and above a sibling that it hangs on.
