@@ -176,3 +176,16 @@ test "a word's marks stay on it whether they're typed inside its brackets or aga
   expect words_of("[S [V α] {before}{opening}β{closing}{after} [N γ]]")
     == words_of("[S [V α] {opening}{before}β{after}{closing} [N γ]]")
 }
+
+test "a dash between two words parts them" {
+  expect words_of("[S ἀφιέναι ἁμαρτίας—τότε ὅ,τι]") == "1=ἀφιέναι 2=ἁμαρτίας— 3=τότε 4=ὅ,τι"
+  expect words_of("[S α–—β,—«γ»]") == "1=α–— 2=β,— 3=«γ»"
+}
+
+test "a star supplies only the word before a dash" {
+  expect words_of("[S *ἐστίν—τότε]") == "s1=(supplied: ἐστίν—) 1=τότε"
+}
+
+test "a hyphen parts nothing, and nor does a dash that lacks a letter on one side" {
+  expect words_of("[S α-β —γ δ— 16–17 ε—ʼ]") == "1=α-β 2=—γ 3=δ— 4=16–17 5=ε—ʼ"
+}
