@@ -1,6 +1,6 @@
 // Which words a file has, by README.md's table of the markup. Only claims use this, and it shares
-// nothing with the reader but the meaning of punctuation.
-import ./words { Origin, is_punctuation }
+// nothing with the reader but what a letter and punctuation are.
+import ./words { Origin, is_letter, is_punctuation }
 
 // A word as it stands in the file, or punctuation that stands alone.
 pub spec data Token { origin: Origin, chars: List<Char> }
@@ -20,10 +20,31 @@ pub spec fn tokens(text: [Char]) -> [Token] {
   if c == '[' { return tokens(after_label(rest)) }
   if c == ']' or c.is_space() { return tokens(rest) }
   if c == '*' {
-    return [Token { origin: :supplied, chars: spelling(rest) }] + tokens(after_word(rest))
+    return parted(:supplied, spelling(rest), 0, 0) + tokens(after_word(rest))
   }
 
-  [Token { origin: :written, chars: spelling(text) }] + tokens(after_word(text))
+  parted(:written, spelling(text), 0, 0) + tokens(after_word(text))
+}
+
+// A run of dashes ends just before `at`, and the word has letters on both sides of it.
+pub spec fn parts_before(word: [Char], at: Int) -> Bool {
+  0 < at < word.size
+    and word[at - 1] is '—' | '–'
+    and word[at] is not '—' | '–'
+    and (any before in 0..at { is_letter(word[before]) })
+    and any after in at..word.size { is_letter(word[after]) }
+}
+
+// The parts of a word from `start` on, given that it doesn't part again before `at`. A * belongs to
+// the first part alone.
+pub spec fn parted(origin: Origin, word: [Char], start: Int, at: Int) -> [Token] {
+  require 0 <= start <= at <= word.size
+  decreases word.size - at
+  claim result.flat_map(token => token.chars) == word[start..]
+
+  if at == word.size { return [Token { origin, chars: word[start..] }] }
+  if not parts_before(word, at) { return parted(origin, word, start, at + 1) }
+  [Token { origin, chars: word[start..at] }] + parted(:written, word, at, at + 1)
 }
 
 spec fn is_break(c: Char) -> Bool { c == '[' or c == ']' or c.is_space() }

@@ -88,3 +88,5 @@ pub fn Word.key(self) -> Text {
 pub fn is_punctuation(c: Char) -> Bool {
   unicode.is_punctuation_or_symbol(c) or unicode.is_default_ignorable(c) or c == '\u{2bc}'
 }
+
+pub fn is_letter(c: Char) -> Bool { unicode.is_letter(c) and not is_punctuation(c) }
