@@ -14,9 +14,8 @@ SPEC.md is a brief, so these were decided without the teacher. README.md has the
 - **Is an estimate good enough for a sentence with more than eight supplied words?** Trying every
   pairing would take too long, so a wrong answer there can earn less than it might, and where its
   words are typed can change its total. The alternative is to leave such a sentence for her to mark.
-- **Should a dash or a comma part two words, and should a verse number be a word?** Only spaces and
-  brackets part words, so `λόγος—καὶ` is one word. A `16` inside the brackets is a word, and takes a
-  position. The alternative is to split the first and skip the second.
+- **Should a verse number be a word?** A `16` inside the brackets is a word, and takes a position.
+  The alternative is to skip it.
 
 ## Rules that must always hold
 1. Every word that I wrote appears exactly once, spelled as I wrote it and at its original position.
@@ -36,6 +35,8 @@ SPEC.md is a brief, so these were decided without the teacher. README.md has the
 - Punctuation that stands alone isn't a word. Typed against just one neighbor's bracket, it joins
   the written word on that side. Otherwise it joins the one before it, or the next one if it opens
   something (as `«` does) or begins the sentence.
+- The letters on each side of a dash needn't touch it, so `λέγει·—«ἔρχου»` is two words. A digit isn't
+  a letter, so `16–17` is one. In `*ἐστίν—τότε` only the first is supplied, as with a space.
 - A line ends at LF, CR, CR LF, a form feed or a word processor's line break, in every file.
 - Unbalanced brackets, a bad label, a control character, a `*` or `#` inside a word, or a sentence
   with no written word refuse the whole file.

@@ -3,10 +3,10 @@ import scan
 import unicode
 import ./labels { Label, is_name }
 import ./typed_words {
-  Token, after_label, after_line, after_word, bare, bare_words, chars_of, letters, text_ends_at,
-  tokens, tokens_of_file, written_text,
+  Token, after_label, after_line, after_word, bare, bare_words, chars_of, letters, parted,
+  text_ends_at, tokens, tokens_of_file, written_text,
 }
-import ./words { Typed, Word, is_punctuation }
+import ./words { Typed, Word, is_letter, is_punctuation }
 
 // One pair of brackets. It has a label, a tag or both.
 pub data Bracket {
@@ -185,8 +185,14 @@ fn read_sentence(edit input: scan.Scanner, title: Text?) -> Sentence {
       }
       else => {
         follows_bracket = input.text[..input.offset()].ends_with("]")
-        word = read_word(edit input)
-        draft.add(word, open, leaning(follows_bracket, input.peek() == '['))
+        parts = part_at_dashes(read_word(edit input))
+        leans = if parts.size == 1 {
+          leaning(follows_bracket, input.peek() == '[')
+        } else {
+          :neither
+        }
+
+        draft.add_all(parts, open, leans)
       }
     }
   }
@@ -231,7 +237,8 @@ fn read_opening(edit input: scan.Scanner, outer: Size?) -> Bracket {
 fn read_word(edit input: scan.Scanner) -> Typed {
   proved require ahead(input).first() is some(c) and not ends_token(c) and c is not '#' | '='
   claim if succeeds {
-    [token_of(result)] + tokens(ahead(input)) == tokens(ahead(old input))
+    parted(result.origin, chars_of(result.spelling), 0, 0) + tokens(ahead(input))
+      == tokens(ahead(old input))
   }
 
   origin: words.Origin = if input.eat("*") { :supplied } else { :written }
@@ -260,6 +267,34 @@ fn read_word(edit input: scan.Scanner) -> Typed {
 
   Typed { origin, spelling }
 }
+
+// Parts a word after each run of dashes that has letters on both sides, as a space there would.
+fn part_at_dashes(word: Typed) -> List<Typed> {
+  claim typed_tokens(result) == parted(word.origin, chars_of(word.spelling), 0, 0)
+
+  chars = word.spelling.char_list()
+  first = chars.find_where(c => is_letter(c)) else chars.size
+  last = chars.find_last_where(c => is_letter(c)) else 0
+  var parts = List<Typed>(), part = Typed { origin: word.origin, spelling: "" }
+  spec var start = 0
+  for at, c in chars {
+    invariant 0 <= start <= at and chars_of(part.spelling) == chars[start..at]
+    invariant typed_tokens(parts) + parted(part.origin, chars, start, at)
+      == parted(word.origin, chars, 0, 0)
+
+    if first < at <= last and is_dash(chars[at - 1]) and not is_dash(c) {
+      parts.push(replace(edit part, Typed { origin: :written, spelling: "" }))
+      spec start = at
+    }
+
+    part.spelling.push_char(c)
+  }
+
+  parts.push(part)
+  parts
+}
+
+fn is_dash(c: Char) -> Bool { c is '—' | '–' }
 
 // Reads the character after a backslash.
 fn read_escaped(edit input: scan.Scanner) -> Char {
@@ -310,6 +345,31 @@ spec fn is_last_written(typed: [Typed], last: Int) -> Bool {
 spec fn Draft.is_sound(self) -> Bool {
   letters(chars_of(@waiting)).size == 0
     and if @last_written is some(last) { is_last_written(@words, last) } else { true }
+}
+
+fn Draft.add_all(edit self, take parts: List<Typed>, holder: Size, leans: Leaning) {
+  proved require @is_sound() and @holders.size == @words.size
+  claim @is_sound() and @holders.size == @words.size
+  claim every added in @holders { added == holder or (old @holders).has(added) }
+  claim written_text(typed_tokens(@words)) + chars_of(@waiting)
+    == written_text(typed_tokens(old @words))
+      + chars_of(old @waiting)
+      + written_text(typed_tokens(old parts))
+  claim bare_words(typed_tokens(@words))
+    == bare_words(typed_tokens(old @words)) + bare_words(typed_tokens(old parts))
+
+  for at, part in take parts {
+    invariant @is_sound() and @holders.size == @words.size
+    invariant every added in @holders { added == holder or (old @holders).has(added) }
+    invariant written_text(typed_tokens(@words)) + chars_of(@waiting)
+      == written_text(typed_tokens(old @words))
+        + chars_of(old @waiting)
+        + written_text(typed_tokens((old parts)[..at]))
+    invariant bare_words(typed_tokens(@words))
+      == bare_words(typed_tokens(old @words)) + bare_words(typed_tokens((old parts)[..at]))
+
+    @add(part, holder, leans)
+  }
 }
 
 fn Draft.add(edit self, take word: Typed, holder: Size, leans: Leaning) {
