@@ -272,3 +272,33 @@ test "it's printed too, unless a clause or the phrase's rule stops it" with scen
     expect run_command("links -r rules -", input) == CommandResult { stdout }
   })
 }
+
+// Luke's genealogy, with a supplied υἱοῦ before each father after the first.
+fn genealogy(supplied: Int, is_right: Bool) -> Text {
+  fathers = ["Ἠλὶ", "Μαθθὰτ", "Λευὶ", "Μελχὶ", "Ἰανναὶ", "Ἰωσὴφ", "Ματταθίου", "Ἀμὼς", "Ναοὺμ"]
+  line = fathers[..supplied].map(father => " [NP τοῦ [N *υἱοῦ] [NP [N {father}]").join("")
+  joseph = "[NP [N Ἰωσὴφ]{line}{"]]".repeat(supplied)}]"
+  if is_right { "[S [V ὢν] [NP [N υἱός] {joseph}]]" } else { "[S [V ὢν] [N υἱός] {joseph}]" }
+}
+
+test "a score that may be an estimate says so" with scenarios {
+  (eight, nine) = (genealogy(8, true), genealogy(9, true))
+  hers = "= Eight\n{eight}\n= Nine\n{nine}\n= Nine, right\n{nine}"
+  theirs = "= Eight\n{genealogy(8, false)}\n= Nine\n{genealogy(9, false)}\n= Nine, right\n{nine}"
+  stdout = """
+    Eight: 26 of 27 links agree
+         word   teacher   student
+      3  Ἰωσὴφ  → 2 υἱός  → 1 ὢν
+
+    Nine: 29 of 30 links agree
+      More than eight words are supplied, so this score may be too low.
+         word   teacher   student
+      3  Ἰωσὴφ  → 2 υἱός  → 1 ὢν
+
+    Nine, right: 30 of 30 links agree
+
+    Total: 85 of 87 links agree
+
+    """
+  expect_marked_down(hers, theirs, stdout)
+}
