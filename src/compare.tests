@@ -183,3 +183,19 @@ test "the student's extras come last, and together if they share a title" {
       .map(line => line.cut(':').0)
     == ["A", "B", "b", "C", "Total", "false"]
 }
+
+const warning: Text = "  More than eight words are supplied, so this score may be too low."
+
+test "a score has a warning just when it's compared, short of full and over the limit" {
+  counts = [0, 8, 9, 12]
+  (hers, theirs, answer) = (each(counts), each(counts), each(Answer.all))
+  lines = compared(
+    "[S [V α] {"* ".repeat(hers)}[NP:subject β γ]]",
+    answer.text.replace("[V α]", "[V α] {"* ".repeat(theirs)}"),
+  )
+  supplied = if answer == :extra_word { theirs + 1 } else { theirs }
+  is_compared = answer is not :miscopied | :reported | :missing
+  is_short = hers != supplied or answer == :other_link
+  is_due = is_compared and is_short and (hers > 8 or supplied > 8)
+  expect lines.find(warning) == if is_due { some(1) } else { none }
+}
