@@ -11,9 +11,6 @@ SPEC.md is a brief, so these were decided without the teacher. README.md has the
 - **Should the links inside a misplaced phrase of supplied words earn credit?** They do, as with
   `[NP *τοῦ [N *θεοῦ]]` on the wrong noun. Since spelling can't decide that, a phrase of other
   supplied words with the same links earns it too. The alternative is that neither does.
-- **Is an estimate good enough for a sentence with more than eight supplied words?** Trying every
-  pairing would take too long, so a wrong answer there can earn less than it might, and where its
-  words are typed can change its total. The alternative is to leave such a sentence for her to mark.
 - **Should a verse number be a word?** A `16` inside the brackets is a word, and takes a position.
   The alternative is to skip it.
 
@@ -25,8 +22,9 @@ SPEC.md is a brief, so these were decided without the teacher. README.md has the
 5. The pieces that a tag joins count as one phrase, whatever stands between them.
 6. A student is judged by the links alone: other brackets that give my links are right, and a word
    that depends on something else is always shown.
-7. How a supplied word is spelled never changes how many links agree, and nor does where it's typed,
-   so long as its links stay the same.
+7. How a supplied word is spelled never changes how many links agree. Nor does where it's typed,
+   so long as its links stay the same and neither of us supplies more than eight words in the
+   sentence. Past that limit, a score that isn't full says that it may be too low.
 8. If my file and the student's each have a text once, those two sentences are paired, whatever else
    is skipped, added, moved or retitled.
 9. No sentence pairs twice, and each one in either file is paired or named.

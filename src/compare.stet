@@ -45,11 +45,19 @@ fn grade_answer(key: Analysis, answer: Entry?) -> (Score, Text) {
   nothing = Score { links: key.words.size }
   entry = answer else return (nothing, "  The student doesn't have this sentence.\n")
   attempt = entry.analysis else return (nothing, "  The student's sentence wasn't analyzed.\n")
-  grading.grade(key, attempt) catch OtherText { position, teacher, student } {
-    (
+  (score, differences) = grading.grade(
+    key, attempt,
+  ) catch OtherText { position, teacher, student } {
+    return (
       nothing,
       "  The texts differ at word {position}: the teacher has {teacher else "no more"}, "
         + "and the student has {student else "no more"}.\n",
     )
   }
+
+  if score.agreed == score.links or pairing.is_searched_in_full(key, attempt) {
+    return (score, differences)
+  }
+
+  (score, "  More than eight words are supplied, so this score may be too low.\n{differences}")
 }

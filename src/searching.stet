@@ -4,6 +4,12 @@ part of pairing
 // Eight words on each side have 40,320 pairings, and each word more multiplies that.
 const max_searched = 8
 
+// Says whether the best pairing of the supplied words is sure to be found.
+pub fn is_searched_in_full(teacher: Analysis, student: Analysis) -> Bool {
+  teacher.words.count(word => word.origin == :supplied) <= max_searched
+    and student.words.count(word => word.origin == :supplied) <= max_searched
+}
+
 fn Pairs.has_few_free(self) -> Bool {
   @to_student.count(paired => paired is none) <= max_searched
     and @to_teacher.count(paired => paired is none) <= max_searched
