@@ -302,3 +302,11 @@ test "a score that may be an estimate says so" with scenarios {
     """
   expect_marked_down(hers, theirs, stdout)
 }
+
+test "a reference after a sentence doesn't title the next one" with scenarios {
+  input = "[S [V ἐδάκρυσεν] [NP:subject ὁ [N Ἰησοῦς]].] = John 11:35\n[S πάντοτε [V χαίρετε].]\n"
+  with_tool(() => {
+    expect run_command("links -r rules -", input)
+      == refused("-:1:46: a title needs a line of its own")
+  })
+}
