@@ -228,3 +228,28 @@ test "a word parts just where a run of dashes has letters on both sides, as at a
   // Nothing but those spaces parts it.
   if not spaced.contains(" ") { expect parse("[S ω *{typed}]")[0].words.size == 2 }
 }
+
+table Item | typed: Str {
+  sentence | "[S α]"
+  long     | "[S α # note\nβ]"
+  title    | "= T\n[S α]"
+  space    | " "
+  line_end | "\n"
+  carriage | "\r"
+  comment  | "# = note\n"
+}
+
+test "a file is refused just when a title shares its line, and at that title" (items: List<Item>) {
+  var text = "", line_is_used = false, mistake: Text? = none
+  for item in items {
+    if item == :title and line_is_used and mistake is none {
+      place = scan.position(text, text.size)
+      mistake = "{place.line}:{place.column}: a title needs a line of its own"
+    }
+
+    text += item.typed
+    if item != :space { line_is_used = item is :sentence | :long | :title }
+  }
+
+  expect mistake_in(text) == (mistake else "no mistake")
+}
