@@ -51,8 +51,16 @@ pub fn parse(text: Str) -> List<Sentence> {
   loop {
     invariant accounts_for(all_words(sentences), [], ahead(input), tokens_of_file(chars_of(text)))
 
+    last_end = input.offset()
     skip_blanks(edit input)
     if input.is_at_end() { return sentences }
+
+    // Otherwise a reference that follows its sentence would head the next one.
+    if input.peek() == '='
+        and not sentences.is_empty()
+        and not input.text_since(last_end).chars.any(c => is_line_end(c)) {
+      fail input.error("a title needs a line of its own")
+    }
 
     title = if input.eat("=") { some(read_title(edit input)) } else { none }
     skip_blanks(edit input)
