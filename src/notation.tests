@@ -253,3 +253,8 @@ test "a file is refused just when a title shares its line, and at that title" (i
 
   expect mistake_in(text) == (mistake else "no mistake")
 }
+
+test "a raised dot stays with its word when a quotation opens right after it" {
+  expect words_of("[S [V λέγει]·«[S [V ἔρχου]]»]") == "1=λέγει· 2=«ἔρχου»"
+  expect words_of("[S λέγει ·« ἔρχου»]") == "1=λέγει· 2=«ἔρχου»"
+}
