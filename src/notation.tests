@@ -258,3 +258,35 @@ test "a raised dot stays with its word when a quotation opens right after it" {
   expect words_of("[S [V λέγει]·«[S [V ἔρχου]]»]") == "1=λέγει· 2=«ἔρχου»"
   expect words_of("[S λέγει ·« ἔρχου»]") == "1=λέγει· 2=«ἔρχου»"
 }
+
+table Mark | typed: Str | is_opening: Bool {
+  dot      | "·"        | false
+  closes   | "»"        | false
+  straight | "\""       | false
+  dash     | "—"        | false
+  quote    | "«"        | true
+  round    | "("        | true
+  square   | `\[`       | true
+}
+
+fn spelled(marks: [Mark]) -> Text { marks.map(mark => mark.typed).join("").replace(`\`, "") }
+
+test "a run of marks goes to the one bracket that it touches, or parts before its first opener" (
+  marks: List<Mark>,
+) {
+  (before, after) = (each("", " "), each("", " "))
+  kept = match (before, after) {
+    ("", " ") => marks.size
+    (" ", "") => 0
+    else => marks.find_where(mark => mark.is_opening) else marks.size
+  }
+
+  run = "{before}{marks.map(mark => mark.typed).join("")}{after}"
+  (back, forward) = (spelled(marks[..kept]), spelled(marks[kept..]))
+  expect words_of("[S [V α]{run}[N β]]") == "1=α{back} 2={forward}β"
+  expect words_of("[S α [V *]{run}[V *] β]") == "1=α{back} s1=(supplied) s2=(supplied) 2={forward}β"
+
+  // With a written word on just one side, there's nothing to part it between.
+  expect words_of("[S [V *]{run}[N β]]") == "s1=(supplied) 1={spelled(marks)}β"
+  expect words_of("[S [V α]{run}[N *]]") == "1=α{spelled(marks)} s1=(supplied)"
+}
