@@ -31,8 +31,9 @@ SPEC.md is a brief, so these were decided without the teacher. README.md has the
 
 ## Other rules that a user would notice
 - Punctuation that stands alone isn't a word. Typed against just one neighbor's bracket, it joins
-  the written word on that side. Otherwise it joins the one before it, or the next one if it opens
-  something (as `«` does) or begins the sentence.
+  the written word on that side. Otherwise it parts before its first opening mark, such as `«` or
+  `(`: the marks before that join the written word before, and the rest join the next. At either end
+  of a sentence it all joins the nearest written word.
 - The letters on each side of a dash needn't touch it, so `λέγει·—«ἔρχου»` is two words. A digit isn't
   a letter, so `16–17` is one. In `*ἐστίν—τότε` only the first is supplied, as with a space.
 - A line ends at LF, CR, CR LF, a form feed or a word processor's line break, in every file.

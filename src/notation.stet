@@ -326,11 +326,29 @@ table leaning(follows_bracket: Bool, precedes_bracket: Bool) -> Leaning {
   _     | _     => :neither
 }
 
+// Parts a run of marks before the first one that opens something.
+fn part_marks(marks: Str, leans: Leaning) -> (Text, Text) {
+  claim chars_of(result.0) + chars_of(result.1) == chars_of(marks)
+
+  var closing = "", opening = ""
+  for at, c in marks.char_list() {
+    invariant chars_of(closing) + chars_of(opening) == chars_of(marks)[..at]
+
+    if opening.is_empty() and not opens(c, leans) {
+      closing.push_char(c)
+    } else {
+      opening.push_char(c)
+    }
+  }
+
+  (closing, opening)
+}
+
 // A mark such as " doesn't say whether it opens or closes, so where it's typed comes first.
-fn opens(marks: Str, leans: Leaning) -> Bool {
+fn opens(mark: Char, leans: Leaning) -> Bool {
   if leans != :neither { return leans == :forward }
 
-  marks.char_list().any(c => unicode.category(c) is :open_punctuation | :initial_punctuation)
+  unicode.category(mark) is :open_punctuation | :initial_punctuation
 }
 
 // The words of a sentence so far. Punctuation that stands alone isn't a word, so it joins the
@@ -411,8 +429,10 @@ fn Draft.add_punctuation(edit self, marks: Str, leans: Leaning) {
     == written_text(typed_tokens(old @words)) + chars_of(old @waiting) + chars_of(marks)
   claim bare_words(typed_tokens(@words)) == bare_words(typed_tokens(old @words))
 
-  if @last_written is some(last) and not opens(marks, leans) and @waiting.is_empty() {
-    attach(edit @words, last, marks)
+  if @last_written is some(last) and @waiting.is_empty() {
+    (closing, opening) = part_marks(marks, leans)
+    attach(edit @words, last, closing)
+    @waiting = opening
   } else {
     @waiting += marks
   }
