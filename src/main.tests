@@ -310,3 +310,23 @@ test "a reference after a sentence doesn't title the next one" with scenarios {
       == refused("-:1:46: a title needs a line of its own")
   })
 }
+
+test "joined files are read, though each begins with a byte order mark" with scenarios {
+  input = "\u{feff}= Dashes\n[S [V ἀφιέναι] ἁμαρτίας—τότε ὅ,τι]\n"
+    + "\u{feff}= Marks\n[S [V λέγει]·«[S:object [V ἔρχου]]»]\n"
+  stdout = """
+    Dashes
+      1  ἀφιέναι    root
+      2  ἁμαρτίας—  → 1 ἀφιέναι
+      3  τότε       → 1 ἀφιέναι
+      4  ὅ,τι       → 1 ἀφιέναι
+
+    Marks
+      1  λέγει·   root
+      2  «ἔρχου»  → 1 λέγει·  object
+
+    """
+  with_tool(() => {
+    expect run_command("links -r rules -", input) == CommandResult { stdout }
+  })
+}
