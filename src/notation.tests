@@ -290,3 +290,24 @@ test "a run of marks goes to the one bracket that it touches, or parts before it
   expect words_of("[S [V *]{run}[N β]]") == "s1=(supplied) 1={spelled(marks)}β"
   expect words_of("[S [V α]{run}[N *]]") == "1=α{spelled(marks)} s1=(supplied)"
 }
+
+test "byte order marks change nothing outside the sentences, however many there are" (
+  items: List<(Item, Bool)>,
+) {
+  var plain = "", marked = ""
+  for (item, has_mark) in items {
+    typed = if item == :title { "\n{item.typed}" } else { item.typed }
+    plain += typed
+    marked += if has_mark { "\u{feff}{typed.replace("\n[", "\n\u{feff}[")}\u{feff}" } else { typed }
+  }
+
+  expect contents(marked) == contents(plain)
+}
+
+test "a byte order mark doesn't give a title a line of its own" {
+  expect mistake_in("[S α]\u{feff}= T\n[S β]") == "1:7: a title needs a line of its own"
+}
+
+test "inside a sentence, it's kept like any other mark" {
+  expect words_of("[S [V α] \u{feff} β\u{feff}γ]") == "1=α\u{feff} 2=β\u{feff}γ"
+}
