@@ -47,12 +47,16 @@ pub fn parse(text: Str) -> List<Sentence> {
   }
 
   var input = scan.new(text), sentences = List<Sentence>()
-  if input.peek() == '\u{feff}' { _ = input.next() }
   loop {
-    invariant accounts_for(all_words(sentences), [], ahead(input), tokens_of_file(chars_of(text)))
+    invariant accounts_for(
+      all_words(sentences),
+      [],
+      tokens(ahead(input), 0),
+      tokens_of_file(chars_of(text)),
+    )
 
     last_end = input.offset()
-    skip_blanks(edit input)
+    skip_gap(edit input)
     if input.is_at_end() { return sentences }
 
     // Otherwise a reference that follows its sentence would head the next one.
@@ -63,10 +67,10 @@ pub fn parse(text: Str) -> List<Sentence> {
     }
 
     title = if input.eat("=") { some(read_title(edit input)) } else { none }
-    skip_blanks(edit input)
+    skip_gap(edit input)
     match input.peek() {
       some('[') => {
-        spec unread = ahead(input)
+        spec unread = tokens(ahead(input), 0)
         spec done = all_words(sentences)
         prove accounts_for(done, [], unread, tokens_of_file(chars_of(text)))
         sentence = read_sentence(edit input, title)
@@ -97,19 +101,40 @@ spec fn all_words(sentences: [Sentence]) -> [Token] {
   sentences.flat_map(sentence => tokens_of(sentence))
 }
 
-// The words that are done, the marks that wait for a word and the unread text make up `whole`.
-spec fn accounts_for(done: [Token], waiting: [Char], unread: [Char], whole: [Token]) -> Bool {
-  written_text(done) + waiting + written_text(tokens(unread)) == written_text(whole)
-    and bare_words(done) + bare_words(tokens(unread)) == bare_words(whole)
+// The words that are done, the marks that wait for a word and the unread ones make up `whole`.
+spec fn accounts_for(done: [Token], waiting: [Char], unread: [Token], whole: [Token]) -> Bool {
+  written_text(done) + waiting + written_text(unread) == written_text(whole)
+    and bare_words(done) + bare_words(unread) == bare_words(whole)
+}
+
+// Skips what may stand between sentences. Files that were joined may each begin with a byte order
+// mark.
+fn skip_gap(edit input: scan.Scanner) {
+  claim tokens(ahead(input), 0) == tokens(ahead(old input), 0)
+  claim if ahead(input).first() is some(c) { not c.is_space() and c != '#' }
+
+  loop {
+    invariant tokens(ahead(input), 0) == tokens(ahead(old input), 0)
+
+    skip_blanks(edit input)
+    if input.peek() != '\u{feff}' { return }
+
+    _ = input.next()
+  }
 }
 
 // Skips spaces and comments.
 fn skip_blanks(edit input: scan.Scanner) {
-  claim tokens(ahead(input)) == tokens(ahead(old input))
+  claim every depth: Size {
+    tokens(ahead(input), depth) == tokens(ahead(old input), depth)
+  }
+
   claim if ahead(input).first() is some(c) { not c.is_space() and c != '#' }
 
   while input.peek() is some(c) and (c.is_space() or c == '#') {
-    invariant tokens(ahead(input)) == tokens(ahead(old input))
+    invariant every depth: Size {
+      tokens(ahead(input), depth) == tokens(ahead(old input), depth)
+    }
 
     _ = input.next()
     if c == '#' { skip_comment(edit input) }
@@ -163,33 +188,33 @@ fn read_title(edit input: scan.Scanner) -> Text {
 fn read_sentence(edit input: scan.Scanner, title: Text?) -> Sentence {
   proved require ahead(input).first() == '['
   claim if succeeds {
-    accounts_for(tokens_of(result), [], ahead(input), tokens(ahead(old input)))
+    accounts_for(tokens_of(result), [], tokens(ahead(input), 0), tokens(ahead(old input), 0))
   }
 
   var brackets: List<Bracket> = [read_opening(edit input, none)], draft = Draft {}
-  var innermost: Size? = 0
-  while innermost is some(open) {
+  var unclosed: List<Size> = [0]
+  while unclosed.last() is some(open) {
     invariant draft.is_sound() and are_nested(brackets)
-    invariant if innermost is some(at) { at < brackets.size }
+    invariant every at in unclosed { at < brackets.size }
     invariant draft.holders.size == draft.words.size
     invariant every holder in draft.holders { holder < brackets.size }
     invariant accounts_for(
       typed_tokens(draft.words),
       chars_of(draft.waiting),
-      ahead(input),
-      tokens(ahead(old input)),
+      tokens(ahead(input), unclosed.size),
+      tokens(ahead(old input), 0),
     )
 
     skip_blanks(edit input)
     match input.peek() {
       some('=') | none => fail input.error_at(brackets[open].offset, "this [ is never closed")
       some('[') => {
-        innermost = brackets.size
+        unclosed.push(brackets.size)
         brackets.push(read_opening(edit input, open))
       }
       some(']') => {
         _ = input.eat("]")
-        innermost = brackets[open].outer
+        _ = unclosed.pop()
       }
       else => {
         follows_bracket = input.text[..input.offset()].ends_with("]")
@@ -214,7 +239,7 @@ fn read_sentence(edit input: scan.Scanner, title: Text?) -> Sentence {
 // Reads `[KIND:role@tag`, or `[@tag`.
 fn read_opening(edit input: scan.Scanner, outer: Size?) -> Bracket {
   proved require ahead(input).first() == '['
-  claim if succeeds { tokens(ahead(input)) == tokens(ahead(old input)) }
+  claim if succeeds { ahead(input) == after_label(ahead(old input)[1..]) }
   claim if succeeds {
     result.outer == outer and (result.label is not none or result.tag is not none)
   }
@@ -245,8 +270,12 @@ fn read_opening(edit input: scan.Scanner, outer: Size?) -> Bracket {
 fn read_word(edit input: scan.Scanner) -> Typed {
   proved require ahead(input).first() is some(c) and not ends_token(c) and c is not '#' | '='
   claim if succeeds {
-    parted(result.origin, chars_of(result.spelling), 0, 0) + tokens(ahead(input))
-      == tokens(ahead(old input))
+    every depth: Size {
+      if depth > 0 {
+        parted(result.origin, chars_of(result.spelling), 0, 0) + tokens(ahead(input), depth)
+          == tokens(ahead(old input), depth)
+      }
+    }
   }
 
   origin: words.Origin = if input.eat("*") { :supplied } else { :written }

@@ -7,23 +7,23 @@ pub spec data Token { origin: Origin, chars: List<Char> }
 
 pub spec fn chars_of(text: Str) -> [Char] { text.chars.remaining() }
 
-pub spec fn tokens_of_file(text: [Char]) -> [Token] {
-  tokens(if text.first() == '\u{feff}' { text[1..] } else { text })
-}
+pub spec fn tokens_of_file(text: [Char]) -> [Token] { tokens(text, 0) }
 
-pub spec fn tokens(text: [Char]) -> [Token] {
+// `depth` is how many brackets are open where `text` begins.
+pub spec fn tokens(text: [Char], depth: Int) -> [Token] {
   decreases text.size
 
   c = text.first() else return []
   rest = text[1..]
-  if c is '#' | '=' { return tokens(after_line(rest)) }
-  if c == '[' { return tokens(after_label(rest)) }
-  if c == ']' or c.is_space() { return tokens(rest) }
+  if c is '#' | '=' { return tokens(after_line(rest), depth) }
+  if c == '[' { return tokens(after_label(rest), depth + 1) }
+  if c == ']' { return tokens(rest, depth - 1) }
+  if c.is_space() or (c == '\u{feff}' and depth == 0) { return tokens(rest, depth) }
   if c == '*' {
-    return parted(:supplied, spelling(rest), 0, 0) + tokens(after_word(rest))
+    return parted(:supplied, spelling(rest), 0, 0) + tokens(after_word(rest), depth)
   }
 
-  parted(:written, spelling(text), 0, 0) + tokens(after_word(text))
+  parted(:written, spelling(text), 0, 0) + tokens(after_word(text), depth)
 }
 
 // A run of dashes ends just before `at`, and the word has letters on both sides of it.
