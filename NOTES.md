@@ -1,19 +1,5 @@
 # Notes
 
-## Open questions
-SPEC.md is a brief, so these were decided without the teacher. README.md has the details.
-- **What does her markup look like?** No sample came with the brief, so the brackets, the tags and
-  the rules file are this program's own. Files that she already has may need converting.
-- **Should a sentence with a reported phrase still get links?** It gets none, since they would rest
-  on a guess. The file's other sentences are still printed.
-- **Should the program supply a missing verb by itself?** It doesn't. She writes the implied word,
-  and a clause without one is reported if her rule asks for a verb.
-- **Should the links inside a misplaced phrase of supplied words earn credit?** They do, as with
-  `[NP *τοῦ [N *θεοῦ]]` on the wrong noun. Since spelling can't decide that, a phrase of other
-  supplied words with the same links earns it too. The alternative is that neither does.
-- **Should a verse number be a word?** A `16` inside the brackets is a word, and takes a position.
-  The alternative is to skip it.
-
 ## Rules that must always hold
 1. Every word that I wrote appears exactly once, spelled as I wrote it and at its original position.
 2. A sentence's links form one tree: one word depends on nothing, and all the others lead up to it.
@@ -30,6 +16,8 @@ SPEC.md is a brief, so these were decided without the teacher. README.md has the
 9. No sentence pairs twice, and each one in either file is paired or named.
 
 ## Other rules that a user would notice
+- The program never supplies a word by itself. I write an implied verb by hand, and a clause without
+  one is reported if my rule asks for a verb.
 - Punctuation that stands alone isn't a word. Typed against just one neighbor's bracket, it joins
   the written word on that side. Otherwise it parts before its first opening mark, such as `«` or
   `(`: the marks before that join the written word before, and the rest join the next. At either end
@@ -61,4 +49,4 @@ SPEC.md is a brief, so these were decided without the teacher. README.md has the
   (3 of 4), and two if it isn't, one missing and one extra (3 of 5). It can also change which words
   and roles are shown.
 - A misplaced phrase of several supplied words is one mistake however it's spelled, and the links
-  inside it still count.
+  inside it still count. So do those in a phrase of other supplied words that has the same links.
