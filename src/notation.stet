@@ -306,8 +306,13 @@ fn read_word(edit input: scan.Scanner) -> Typed {
 }
 
 // Parts a word after each run of dashes that has letters on both sides, as a space there would.
-fn part_at_dashes(word: Typed) -> List<Typed> {
-  claim typed_tokens(result) == parted(word.origin, chars_of(word.spelling), 0, 0)
+fn part_at_dashes(take word: Typed) -> List<Typed> {
+  claim typed_tokens(result) == parted(old word.origin, chars_of(old word.spelling), 0, 0)
+
+  if not word.spelling.chars.any(c => is_dash(c)) {
+    proof typed_words.is_whole_without_dashes(word.origin, chars_of(word.spelling), 0)
+    return [word]
+  }
 
   chars = word.spelling.char_list()
   first = chars.find_where(c => is_letter(c)) else chars.size

@@ -99,3 +99,11 @@ pub proof fn text_ends_at(typed: [Token], last: Int) {
 
   if last + 1 < typed.size { text_ends_at(typed[..typed.size - 1], last) }
 }
+
+pub proof fn is_whole_without_dashes(origin: Origin, word: [Char], at: Int) {
+  require 0 <= at <= word.size and every c in word { c is not '—' | '–' }
+  decreases word.size - at
+  claim parted(origin, word, 0, at) == [Token { origin, chars: word }]
+
+  if at < word.size { is_whole_without_dashes(origin, word, at + 1) }
+}
