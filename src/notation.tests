@@ -68,7 +68,16 @@ test "any word is read back exactly as it was spelled" (before: Text, after: Tex
     spelling.push_char(c)
   }
 
-  expect words_of("[S α [N {typed}] β]") == "1=α 2={spelling} 3=β"
+  text = "[S α [N {typed}] β]"
+  pieces = spelling.replace("–", "—").split_text("—").map(piece => piece.char_list())
+  if pieces.count(piece => piece.any(c => is_letter(c))) == 1 {
+    expect words_of(text) == "1=α 2={spelling} 3=β"
+  } else {
+    // A dash stands between its letters. The test of dashes says just where that parts it.
+    found = parse(text)[0].words.map(word => word.shown())
+    expect found.size > 3 and found[0] == "α" and found[found.size - 1] == "β"
+    expect found.join("") == "α{spelling}β"
+  }
 }
 
 type Sort = word | supplied | opener | closer | nothing
