@@ -40,6 +40,17 @@ repeat 40000 '[S [NP:subject@a ὁ] δὲ [@a [N Ἰησοῦς]] [V *ἦν] ἐ
 expect_exit 0 compare long long
 expect_line 'Total: 200,000 of 200,000 links agree'
 
+# As many sentences with no titles, answered backwards and with the first one skipped.
+awk 'BEGIN { for (i = 1; i <= 40000; i++) print "[S [V α" i "] β—γ]" }' > hers
+awk 'BEGIN { for (i = 40000; i > 1; i--) print "[S [V α" i "] β γ]" }' > theirs
+expect_exit 1 compare hers theirs
+expect_line 'Total: 119,997 of 120,000 links agree'
+
+# Many words that only dashes part.
+{ echo '[S [V α]'; repeat 100000 'β—,—' | tr -d '\n'; echo 'γ]'; } > dashes
+expect_exit 0 links dashes
+[ "$(wc -l < out)" -eq 100003 ]
+
 # One sentence, nested far deeper than a stack could follow.
 { repeat 100000 '[NP α [N'; echo 'β'; repeat 100000 ']]'; } > deep
 expect_exit 0 links deep
