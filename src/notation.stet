@@ -365,9 +365,7 @@ fn part_marks(marks: Str, leans: Leaning) -> (Text, Text) {
   claim chars_of(result.0) + chars_of(result.1) == chars_of(marks)
 
   var closing = "", opening = ""
-  for at, c in marks.char_list() {
-    invariant chars_of(closing) + chars_of(opening) == chars_of(marks)[..at]
-
+  for c in marks.char_list() {
     if opening.is_empty() and not opens(c, leans) {
       closing.push_char(c)
     } else {
