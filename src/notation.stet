@@ -41,7 +41,7 @@ pub fn parse(text: Str) -> List<Sentence> {
     written_text(all_words(result)) == written_text(tokens_of_file(chars_of(text)))
   }
 
-  // No word is split or run into another, and just the ones with a * are supplied.
+  // Words part just where the markup says, and just the ones with a * are supplied.
   claim if succeeds {
     bare_words(all_words(result)) == bare_words(tokens_of_file(chars_of(text)))
   }
@@ -219,6 +219,8 @@ fn read_sentence(edit input: scan.Scanner, title: Text?) -> Sentence {
       else => {
         follows_bracket = input.text[..input.offset()].ends_with("]")
         parts = part_at_dashes(read_word(edit input))
+
+        // Marks that are parted off between two dashes touch no bracket.
         leans = if parts.size == 1 {
           leaning(follows_bracket, input.peek() == '[')
         } else {

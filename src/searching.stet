@@ -1,7 +1,8 @@
 // Finds the best pairing of a few supplied words, by trying them all.
 part of pairing
 
-// Eight words on each side have 40,320 pairings, and each word more multiplies that.
+// Eight words on each side have 40,320 pairings, and each word more multiplies that. The warning
+// in compare.stet spells this number out.
 const max_searched = 8
 
 // Says whether the best pairing of the supplied words is sure to be found.
