@@ -14,6 +14,11 @@
 8. If my file and the student's each have a text once, those two sentences are paired, whatever else
    is skipped, added, moved or retitled.
 9. No sentence pairs twice, and each one in either file is paired or named.
+10. In a class, each student's score is the one that `compare` gives, whoever else is in the class and
+    in whatever order. A student's file that can't be read changes nobody else's.
+11. Every mistake that `compare` shows is in the class's report under that student's name, and nobody
+    is named for a mistake that they didn't make.
+12. A word's `missed` is the number of students named for it, each once.
 
 ## Other rules that a user would notice
 - The program never supplies a word by itself. I write an implied verb by hand, and a clause without
@@ -50,3 +55,12 @@
   and roles are shown.
 - A misplaced phrase of several supplied words is one mistake however it's spelled, and the links
   inside it still count. So do those in a phrase of other supplied words that has the same links.
+- In `class`, paths and names are the same only if they're typed the same. So `anna.txt` and
+  `./anna.txt` are two students, and `Anna` isn't `anna`. A file that isn't read still has a name, which
+  can clash with another.
+- A dot that begins a file's name doesn't begin an extension, so `.anna` is named `.anna`.
+- Any one student's file may be `-`, for standard input. That student is named `-`.
+- Answers that read alike share a row, even if one `as conjunct` is a role that's typed `:conjunct`.
+- A student who supplies an extra word isn't right in that sentence, even with no word missed.
+- If no student's file is read, my sentences are still listed, each as `0 of 0 right`.
+- The message for a student's file that isn't read comes where that student's reports would.
