@@ -97,7 +97,7 @@ fn best_score(hers: [Model], theirs: [Model], choices: [List<Int?>]) -> (Int, In
 }
 
 fn graded(hers: Str, theirs: Str) -> Score {
-  grading.grade(analyzed(hers, model_rules), analyzed(theirs, model_rules)).0
+  grading.grade(analyzed(hers, model_rules), analyzed(theirs, model_rules)).score
 }
 
 test "no pairing of the supplied words would earn more" (teacher: Drawing, student: Drawing) {

@@ -147,8 +147,8 @@ test "sentences pair in three rounds, and each that's left is named" (
   for at, entry in teacher.entries {
     expect sections[at]
       == if entry.analysis is some(key) {
-        (score, details) = grade_answer(key, answers[at].map(answer => student.entries[answer]))
-        "{entry.heading()}: {score.text()}\n{details}"
+        outcome = grade_answer(key, answers[at].map(answer => student.entries[answer]))
+        "{entry.heading()}: {outcome.score(key).text()}\n{outcome.details()}"
       } else {
         "{entry.heading()}: left out, as the teacher's sentence wasn't analyzed\n"
       }

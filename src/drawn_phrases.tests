@@ -237,7 +237,7 @@ test "a grade shows just the words whose head, coordination or role differs" (
     }
   }
 
-  (score, differences) = grading.grade(
+  grading.Grade { score, differences, .. } = grading.grade(
     analyzed(hers.brackets(true), hers.rules()),
     analyzed(theirs.brackets(false), hers.rules()),
   )

@@ -73,23 +73,29 @@ spec fn is_wrong(teacher: Analysis, student: Analysis, pairs: Pairs, word: Int) 
   not has_same_link(teacher, student, pairs, word) or has_other_role(teacher, student, pairs, word)
 }
 
-// Returns the score and a table of the differences. Fails with pairing.OtherText.
-pub fn grade(teacher: Analysis, student: Analysis) -> (Score, Text) {
+pub data Grade {
+  score: Score,
+  differences: Text,  // the table that `compare` prints
+}
+
+// Fails with pairing.OtherText.
+pub fn grade(teacher: Analysis, student: Analysis) -> Grade {
   claim succeeds == pairing.pair(teacher, student) succeeds
   claim if succeeds {
     pairs = pairing.pair(teacher, student)
-    result.0.agreed == agreeing_links(teacher, student, pairs)
-      and result.0.links == teacher.words.size + pairs.to_teacher.count(paired => paired is none)
-      and result.0.other_roles == range_list(0, teacher.words.size)
+    result.score.agreed == agreeing_links(teacher, student, pairs)
+      and result.score.links
+        == teacher.words.size + pairs.to_teacher.count(paired => paired is none)
+      and result.score.other_roles == range_list(0, teacher.words.size)
         .count(word => has_other_role(teacher, student, pairs, word))
-      and columns.prints(result.1, differences(teacher, student, pairs).1)
+      and columns.prints(result.differences, differences(teacher, student, pairs).1)
   }
 
   // Nothing is shown just when the score is perfect.
-  claim if succeeds { result.0.is_perfect() == result.1.is_empty() }
+  claim if succeeds { result.score.is_perfect() == result.differences.is_empty() }
 
   (score, rows) = differences(teacher, student, pairing.pair(teacher, student))
-  (score, columns.align(rows))
+  Grade { score, differences: columns.align(rows) }
 }
 
 // However either of them spells a supplied word, the same number of links agree.
@@ -101,7 +107,7 @@ pub proof fn spelling_earns_nothing(
 ) {
   require pairing.is_respelled(teacher, her_copy) and pairing.is_respelled(student, their_copy)
   claim if grade(teacher, student) returns graded and grade(her_copy, their_copy) returns regraded {
-    graded.0.agreed == regraded.0.agreed
+    graded.score.agreed == regraded.score.agreed
   }
 
   pairing.respelling_keeps_agreement(teacher, student, her_copy, their_copy)

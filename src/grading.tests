@@ -1,7 +1,7 @@
 import ./samples { analyzed }
 
 fn graded(hers: Str, theirs: Str) -> List<Text> {
-  (score, differences) = grade(analyzed(hers), analyzed(theirs))
+  Grade { score, differences, .. } = grade(analyzed(hers), analyzed(theirs))
   "{score.text()}\n{differences}".lines().map(line => "{line}")
 }
 

@@ -116,7 +116,7 @@ test "the score counts the words that have the same head" (draws: Few<Draw>, shi
   hers = model_of(draws.map(draw => Draw { ..draw, is_supplied: false }))
   theirs =
     model_of(draws.map(draw => Draw { ..draw, is_supplied: false, head: draw.head +% shift }))
-  (score, differences) = grading.grade(
+  grading.Grade { score, differences, .. } = grading.grade(
     analyzed(brackets(hers, true), model_rules),
     analyzed(brackets(theirs, false), model_rules),
   )
@@ -132,7 +132,7 @@ pub fn with_supplied_moved(draws: [Draw]) -> List<Draw> {
 
 test "moving and respelling the supplied words costs nothing" (draws: Few<Draw>) {
   respelled = brackets(model_of(with_supplied_moved(draws)), false).replace("*ω", "*ψ")
-  (score, _) = grading.grade(
+  grading.Grade { score, .. } = grading.grade(
     analyzed(brackets(model_of(draws), true), model_rules),
     analyzed(respelled, model_rules),
   )
@@ -168,7 +168,7 @@ test "any markup is either reported or gives one tree" (steps: List<Step>) {
   expect found.words.size == written + text.count("*")
   expect found.tree.heads.count(head => head is none) == 1
   expect outline.text(found, each(outline.Detail.all)).count("α") == written
-  expect grading.grade(found, found).0.is_perfect()
+  expect grading.grade(found, found).score.is_perfect()
 }
 
 // The second tree has the same written words as the first, and its own supplied ones.
@@ -199,9 +199,9 @@ test "where the supplied words are typed doesn't change a wrong answer's score e
   shift: u8,
 ) {
   theirs = other_tree(draws, extras, shift)
-  (score, _) = grading.grade(analysis_of(draws), analysis_of(theirs))
-  expect grading.grade(analysis_of(draws), analysis_of(with_supplied_moved(theirs))).0 == score
-  expect grading.grade(analysis_of(with_supplied_moved(draws)), analysis_of(theirs)).0 == score
+  score = grading.grade(analysis_of(draws), analysis_of(theirs)).score
+  expect grading.grade(analysis_of(draws), analysis_of(with_supplied_moved(theirs))).score == score
+  expect grading.grade(analysis_of(with_supplied_moved(draws)), analysis_of(theirs)).score == score
 }
 
 test "spelling never changes how many links agree" (
@@ -211,6 +211,8 @@ test "spelling never changes how many links agree" (
   spellings: ([u8; 13], [u8; 25]),
 ) {
   theirs = other_tree(draws, extras, shift)
-  expect grading.grade(analysis_of(draws, spellings.0), analysis_of(theirs, spellings.1)).0.agreed
-    == grading.grade(analysis_of(draws), analysis_of(theirs)).0.agreed
+  expect grading.grade(
+    analysis_of(draws, spellings.0),
+    analysis_of(theirs, spellings.1),
+  ).score.agreed == grading.grade(analysis_of(draws), analysis_of(theirs)).score.agreed
 }
