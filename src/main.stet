@@ -2,11 +2,13 @@
 import cli
 import io
 import system
+import ./class { Student }
 import ./compare
 import ./document { Document }
 import ./line_ends
 import ./links
 import ./outline
+import ./roster
 import ./rules { Rules }
 
 // Turns bracketed analyses of Greek sentences into word-to-word links and clause outlines.
@@ -15,6 +17,10 @@ type Command =
   | outline(file: cli.FileOrDash, OutlineOptions)  // print each sentence with its clauses indented
   // show where a student's links differ
   | compare(teacher: cli.File, student: cli.FileOrDash, Options)
+  // score each student, and tally the links that they missed
+  | class(teacher: cli.File, student: StudentFiles, Options)
+
+type StudentFiles = List<cli.FileOrDash> where it.size > 0
 
 data Options {
   rules: cli.File,  // the rules that say which word leads each kind of phrase
@@ -56,6 +62,28 @@ fn read_document(name: Str, path: Path?, head_rules: Rules) -> Document {
   }
 }
 
+fn mark_class(rules_file: cli.File, teacher: cli.File, files: [cli.FileOrDash]) -> Output {
+  paths = files.map(file => "{file.text()}")
+  if roster.find_repeat(paths) is some(path) {
+    fail BadInput { message: "phrases: {path} is given twice" }
+  }
+
+  head_rules = read_rules(rules_file)
+  hers = read_document(teacher.text(), teacher.path(), head_rules)
+  var students = List<Student>(), reports = hers.reports
+  for at, name in roster.names(paths) {
+    theirs = read_document(paths[at], files[at].path(), head_rules)
+    reports.extend(theirs.reports)
+    students.push(Student { name, marks: compare.mark(hers, theirs) })
+  }
+
+  Output {
+    text: class.report(students),
+    reports,
+    differs: students.any(student => not student.marks.is_same()),
+  }
+}
+
 fn run(command: Command) -> Output {
   match command {
     :links(file, options) => {
@@ -81,6 +109,7 @@ fn run(command: Command) -> Output {
         differs: not found.is_same,
       }
     }
+    :class(teacher, students, options) => mark_class(options.rules, teacher, students)
   }
 }
 

@@ -330,3 +330,45 @@ test "joined files are read, though each begins with a byte order mark" with sce
     expect run_command("links -r rules -", input) == CommandResult { stdout }
   })
 }
+
+const wept: Text = "= John 11:35\n[S [V ἐδάκρυσεν] [NP:subject ὁ [N Ἰησοῦς]].]\n"
+
+// Runs `class` on the paths, with the students' files as given.
+fn run_class(hers: Str, files: [(Text, Text)], paths: Str, input: Str = "") -> CommandResult {
+  write_file("rules.txt", class_rules)
+  write_file("teacher.txt", hers)
+  for (path, text) in files { write_file(path, text) }
+
+  run_command("class --rules rules.txt teacher.txt {paths}", input)
+}
+
+test "class exits with 1 if compare would for anybody" with scenarios {
+  with_tool(() => {
+    right = run_class(wept, [("anna.txt", wept)], "anna.txt -", input: wept)
+    expect right.exit_code == 0
+    expect right.stdout.starts_with("anna: 100%, 3 of 3 links agree\n-: 100%, 3 of 3 links agree\n")
+
+    for wrong in [wept.replace("subject", "object"), "{wept}[S ἀμήν]", ""] {
+      expect run_class(wept, [("ben.txt", wrong)], "ben.txt anna.txt").exit_code == 1
+    }
+  })
+}
+
+test "class needs a student, and refuses the same path twice" with scenarios {
+  with_tool(() => {
+    files: List<(Text, Text)> = [("anna.txt", wept), ("ben.txt", wept)]
+    expect run_class(wept, files, "anna.txt ben.txt anna.txt")
+      == refused("phrases: anna.txt is given twice")
+    expect run_class(wept, files, "- -") == refused("phrases: - is given twice")
+    expect run_class(wept, files, "").exit_code == 2
+  })
+}
+
+test "nothing is marked if the teacher's file or the rules can't be read" with scenarios {
+  with_tool(() => {
+    expect run_class("[S ἦν", [("anna.txt", wept)], "anna.txt")
+      == refused("teacher.txt:1:1: this [ is never closed")
+    expect run_command("class -r x verses anna.txt")
+      == refused("phrases: \"x\": no such file or folder")
+  })
+}

@@ -1,0 +1,33 @@
+import ./document
+import ./rules
+import ./samples { sample_rules }
+
+// The students are named a, b, c and so on.
+fn reported(hers: Str, theirs: [Text]) -> List<Text> {
+  head_rules = rules.parse(sample_rules)
+  teacher = document.read("t", hers, head_rules)
+  students = List.filled_by(theirs.size, at => Student {
+    name: "abcdefgh"[at..at + 1],
+    marks: compare.mark(teacher, document.read("s", theirs[at], head_rules)),
+  })
+
+  report(students).lines().map(line => "{line}")
+}
+
+test "a percentage is rounded down, and left out if there are no links" {
+  many = "[S [V α] {"β ".repeat(997)}"
+  expect reported("{many} γ δ]", ["{many} [NP γ δ]]"])[0] == "a: 99%, 999 of 1,000 links agree"
+  expect reported("", [""]) == ["a: 0 of 0 links agree"]
+  expect reported("[X α β]", ["[NP α β]"])[0] == "a: 0 of 0 links agree (1 sentence left out)"
+}
+
+test "the warning comes once, and before the student's extra sentences" {
+  nine = "[S [V α] {"* ".repeat(9)}]"
+  expect reported("{nine}{nine}", ["[S α][S α][S β][S γ]", "{nine}{nine}"])[..5] == [
+    "a: 10%, 2 of 20 links agree (2 sentences left out)",
+    "  More than eight words are supplied, so this score may be too low.",
+    "  Sentence 3: left out, as only the student has it",
+    "  Sentence 4: left out, as only the student has it",
+    "b: 100%, 20 of 20 links agree",
+  ]
+}
