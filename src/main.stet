@@ -37,7 +37,7 @@ OutlineOptions is cli.Cli { rules as "-r --rules RULES", phrases as "-p --phrase
 
 type BadInput { message: Text }
 
-data Output { text: Text, reports: List<Text>, differs: Bool = false }
+data Output { text: Text, reports: List<Text>, differs: Bool = false, has_unread: Bool = false }
 
 fn read_text(name: Str, path: Path?) -> Text {
   contents = io.reader_or_stdin(path).read_all() catch e {
@@ -72,7 +72,12 @@ fn mark_class(rules_file: cli.File, teacher: cli.File, files: [cli.FileOrDash]) 
   hers = read_document(teacher.text(), teacher.path(), head_rules)
   var students = List<Student>(), reports = hers.reports
   for at, name in roster.names(paths) {
-    theirs = read_document(paths[at], files[at].path(), head_rules)
+    theirs = read_document(paths[at], files[at].path(), head_rules) catch e {
+      reports.push("{system.unquoted_line(e.message)}")
+      students.push(Student { name, marks: none })
+      continue
+    }
+
     reports.extend(theirs.reports)
     students.push(Student { name, marks: compare.mark(hers, theirs) })
   }
@@ -80,7 +85,8 @@ fn mark_class(rules_file: cli.File, teacher: cli.File, files: [cli.FileOrDash]) 
   Output {
     text: class.report(students),
     reports,
-    differs: students.any(student => not student.marks.is_same()),
+    differs: students.any(student => student.marks is some(marks) and not marks.is_same()),
+    has_unread: students.any(student => student.marks is none),
   }
 }
 
@@ -121,6 +127,8 @@ fn main() -> u8 {
   }
 
   for report in output.reports { io.print_error(report) }
+
+  if output.has_unread { return 2 }
 
   if output.differs or not output.reports.is_empty() { 1 } else { 0 }
 }

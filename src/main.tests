@@ -372,3 +372,30 @@ test "nothing is marked if the teacher's file or the rules can't be read" with s
       == refused("phrases: \"x\": no such file or folder")
   })
 }
+
+test "a bad file doesn't stop the marking, and each message is the one that compare gives"
+    with scenarios {
+  with_tool(() => {
+    write_file("binary", [0xe1])
+    marked = run_class(
+      "{wept}[X α β]",
+      [("anna", "[Y α β]"), ("ben", "[S\u{202e} α]"), ("dora", "{wept}[Z α β]")],
+      "anna ben cleo binary dora",
+    )
+    expect marked.exit_code == 2
+    expect marked.stdout.lines()[..5] == [
+      "anna: 0%, 0 of 3 links agree (1 sentence left out)",
+      "ben: not read",
+      "cleo: not read",
+      "binary: not read",
+      "dora: 100%, 3 of 3 links agree (1 sentence left out)",
+    ]
+
+    hers = run_command("links -r rules.txt teacher.txt").stderr
+    theirs = ["anna", "ben", "cleo", "binary", "dora"].map(
+      path => "{run_command("compare -r rules.txt teacher.txt {path}").stderr.trim_prefix(hers)}"
+    )
+    expect not hers.is_empty() and not theirs.has("")
+    expect marked.stderr == hers + theirs.join("")
+  })
+}
