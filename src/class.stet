@@ -1,13 +1,22 @@
 // Reports on a whole class, from the marks that `compare` gives each student.
-import ./compare { Marks }
+import ./compare { Marks, Outcome }
+import ./document { Document, Entry }
+import ./tally
 
 pub data Student {
   name: Text,
   marks: Marks?,  // none if the file wasn't read
 }
 
-pub fn report(students: [Student]) -> Text {
-  students.map(student => score_lines(student)).join("")
+pub fn report(teacher: Document, students: [Student]) -> Text {
+  var text = students.map(student => score_lines(student)).join("")
+  names = students.filter_map(student => student.marks.map(_ => student.name))
+  for at, entry in teacher.entries {
+    outcomes = students.filter_map(student => student.marks?.outcomes[at])
+    text += "\n{section(entry, names, outcomes)}"
+  }
+
+  text
 }
 
 fn score_lines(student: Student) -> Text {
@@ -23,3 +32,21 @@ fn score_lines(student: Student) -> Text {
 
   lines
 }
+
+// The names and outcomes are those of the students whose files were read.
+fn section(entry: Entry, names: [Text], outcomes: [Outcome]) -> Text {
+  if entry.analysis is none { return compare.left_out_line(entry) }
+
+  found = tally.of(outcomes)
+  "{entry.heading()}: {found.right.with_commas()} of {names.size.with_commas()} right\n"
+    + closing_line("Extra supplied words", names, found.with_extra_words)
+    + closing_line("Missing", names, found.missing)
+    + closing_line("Miscopied", names, found.miscopied)
+    + closing_line("Not analyzed", names, found.not_analyzed)
+}
+
+fn closing_line(label: Str, names: [Text], who: [Size]) -> Text {
+  if who.is_empty() { "" } else { "  {label}: {listed(names, who)}\n" }
+}
+
+fn listed(names: [Text], who: [Size]) -> Text { who.map(student => names[student]).join(", ") }

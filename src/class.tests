@@ -1,4 +1,3 @@
-import ./document
 import ./rules
 import ./samples { sample_rules }
 
@@ -11,7 +10,7 @@ fn reported(hers: Str, theirs: [Text]) -> List<Text> {
     marks: compare.mark(teacher, document.read("s", theirs[at], head_rules)),
   })
 
-  report(students).lines().map(line => "{line}")
+  report(teacher, students).lines().map(line => "{line}")
 }
 
 test "a percentage is rounded down, and left out if there are no links" {
@@ -30,4 +29,21 @@ test "the warning comes once, and before the student's extra sentences" {
     "  Sentence 4: left out, as only the student has it",
     "b: 100%, 20 of 20 links agree",
   ]
+}
+
+test "a section ends with those whose mistakes have no row" {
+  (right, extra) = ("[S [V α] β]", "[S [V α] β *]")
+  expect reported(right, ["[X α β]", "[S α]", "", extra, right, "", extra])[7..] == [
+    "",
+    "Sentence 1: 1 of 7 right",
+    "  Extra supplied words: d, g",
+    "  Missing: c, f",
+    "  Miscopied: b",
+    "  Not analyzed: a",
+  ]
+}
+
+test "a sentence that's reported in the teacher's file names nobody" {
+  expect reported("[X α β]", ["", "[X α β]", "[S γ]"])[3..]
+    == ["", "Sentence 1: left out, as the teacher's sentence wasn't analyzed"]
 }

@@ -75,7 +75,8 @@ spec fn is_wrong(teacher: Analysis, student: Analysis, pairs: Pairs, word: Int) 
 
 pub data Grade {
   score: Score,
-  differences: Text,  // the table that `compare` prints
+  differences: Text,      // the table that `compare` prints
+  has_extra_words: Bool,  // the student supplies a word that the teacher doesn't
 }
 
 // Fails with pairing.OtherText.
@@ -95,7 +96,11 @@ pub fn grade(teacher: Analysis, student: Analysis) -> Grade {
   claim if succeeds { result.score.is_perfect() == result.differences.is_empty() }
 
   (score, rows) = differences(teacher, student, pairing.pair(teacher, student))
-  Grade { score, differences: columns.align(rows) }
+  Grade {
+    score,
+    differences: columns.align(rows),
+    has_extra_words: score.links > teacher.words.size,
+  }
 }
 
 // However either of them spells a supplied word, the same number of links agree.

@@ -83,7 +83,7 @@ fn mark_class(rules_file: cli.File, teacher: cli.File, files: [cli.FileOrDash]) 
   }
 
   Output {
-    text: class.report(students),
+    text: class.report(hers, students),
     reports,
     differs: students.any(student => student.marks is some(marks) and not marks.is_same()),
     has_unread: students.any(student => student.marks is none),

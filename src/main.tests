@@ -399,3 +399,11 @@ test "a bad file doesn't stop the marking, and each message is the one that comp
     expect marked.stderr == hers + theirs.join("")
   })
 }
+
+test "a student who isn't read is in no section or count" with scenarios {
+  with_tool(() => {
+    expect run_class(wept, [("ben", ""), ("cleo", wept)], "anna ben cleo").stdout.lines()[4..]
+      == ["John 11:35: 1 of 2 right", "  Missing: ben"]
+    expect run_class(wept, [], "anna").stdout == "anna: not read\n\nJohn 11:35: 0 of 0 right\n"
+  })
+}
