@@ -1,7 +1,10 @@
 // Reports on a whole class, from the marks that `compare` gives each student.
+import ./analysis { Analysis }
+import ./columns
 import ./compare { Marks, Outcome }
 import ./document { Document, Entry }
-import ./tally
+import ./grading
+import ./tally { MissedWord }
 
 pub data Student {
   name: Text,
@@ -35,14 +38,34 @@ fn score_lines(student: Student) -> Text {
 
 // The names and outcomes are those of the students whose files were read.
 fn section(entry: Entry, names: [Text], outcomes: [Outcome]) -> Text {
-  if entry.analysis is none { return compare.left_out_line(entry) }
-
-  found = tally.of(outcomes)
+  key = entry.analysis else return compare.left_out_line(entry)
+  found = tally.of(outcomes, key.words.size)
   "{entry.heading()}: {found.right.with_commas()} of {names.size.with_commas()} right\n"
+    + columns.align(rows(key, names, found.missed_words))
     + closing_line("Extra supplied words", names, found.with_extra_words)
     + closing_line("Missing", names, found.missing)
     + closing_line("Miscopied", names, found.miscopied)
     + closing_line("Not analyzed", names, found.not_analyzed)
+}
+
+fn rows(key: Analysis, names: [Text], missed_words: [MissedWord]) -> List<List<Text>> {
+  if missed_words.is_empty() { return [] }
+
+  var lines: List<List<Text>> = [["", "word", "teacher", "missed", "student", "who"]]
+  for one in missed_words {
+    word = key.words[one.word]
+    for at, group in one.groups {
+      opening: List<Text> = if at == 0 {
+        [word.id(), word.shown(), grading.teacher_link(key, one.word), one.missed.with_commas()]
+      } else {
+        ["", "", "", ""]
+      }
+
+      lines.push(opening + [group.answer, listed(names, group.who)])
+    }
+  }
+
+  lines
 }
 
 fn closing_line(label: Str, names: [Text], who: [Size]) -> Text {

@@ -47,3 +47,30 @@ test "a sentence that's reported in the teacher's file names nobody" {
   expect reported("[X α β]", ["", "[X α β]", "[S γ]"])[3..]
     == ["", "Sentence 1: left out, as the teacher's sentence wasn't analyzed"]
 }
+
+test "the commonest answer comes first, and a tie goes to the earliest student" {
+  (on_beta, on_gamma) = ("[S [V α] [NP@x β] γ [@x [X δ]]]", "[S [V α] β [NP [N γ] δ]]")
+  on_beta_too = on_beta.replace("[NP@x β]", "[NP@x [N β,]]")
+  theirs: List<Text> = ["[S [V α] β γ δ]", on_gamma, on_beta, on_beta_too, on_gamma]
+  expect reported("[S [V α] β γ [X:x δ]]", theirs)[6..] == [
+    "Sentence 1: 0 of 5 right",
+    "     word  teacher     missed  student  who",
+    "  4  δ     → 1 α as x  5       → 3 γ    b, e",
+    "                               → 2 β    c, d",
+    "                               → 1 α    a",
+  ]
+}
+
+test "being a conjunction, or a role that the teacher didn't give, doesn't part two answers" {
+  theirs: List<Text> = ["[Coord [N α] β [N γ]]", "[NP [N α] [NP [X:x β] γ]]"]
+  expect reported("[NP [N α] β γ]", theirs)[4..] == [
+    "     word  teacher  missed  student            who",
+    "  2  β     → 1 α    2       → 3 γ              a, b",
+    "  3  γ     → 1 α    1       → 1 α as conjunct  a",
+  ]
+}
+
+test "answers that read alike share a row" {
+  expect reported("[NP [N α] [X:x β]]", ["[Coord [N α] [N β]]", "[NP [N α] [X:conjunct β]]"])[5..]
+    == ["  2  β     → 1 α as x  2       → 1 α as conjunct  a, b"]
+}

@@ -75,8 +75,9 @@ spec fn is_wrong(teacher: Analysis, student: Analysis, pairs: Pairs, word: Int) 
 
 pub data Grade {
   score: Score,
-  differences: Text,      // the table that `compare` prints
-  has_extra_words: Bool,  // the student supplies a word that the teacher doesn't
+  differences: Text,        // the table that `compare` prints
+  misses: Map<Size, Text>,  // the student's answer for each of the teacher's words in that table
+  has_extra_words: Bool,    // the student supplies a word that the teacher doesn't
 }
 
 // Fails with pairing.OtherText.
@@ -95,10 +96,12 @@ pub fn grade(teacher: Analysis, student: Analysis) -> Grade {
   // Nothing is shown just when the score is perfect.
   claim if succeeds { result.score.is_perfect() == result.differences.is_empty() }
 
-  (score, rows) = differences(teacher, student, pairing.pair(teacher, student))
+  paired = pairing.pair(teacher, student)
+  (score, rows) = differences(teacher, student, paired)
   Grade {
     score,
     differences: columns.align(rows),
+    misses: find_misses(teacher, student, paired),
     has_extra_words: score.links > teacher.words.size,
   }
 }
@@ -169,12 +172,7 @@ fn differences(teacher: Analysis, student: Analysis, pairs: Pairs) -> (Score, Li
       "not supplied"
     }
 
-    rows.push([
-      word.id(),
-      word.shown(),
-      with_function(links.head_text(teacher, at), teacher, at),
-      given,
-    ])
+    rows.push([word.id(), word.shown(), teacher_link(teacher, at), given])
   }
 
   spec wrong = rows
@@ -198,6 +196,10 @@ fn differences(teacher: Analysis, student: Analysis, pairs: Pairs) -> (Score, Li
   (score, rows)
 }
 
+pub fn teacher_link(teacher: Analysis, word: Size) -> Text {
+  with_function(links.head_text(teacher, word), teacher, word)
+}
+
 // Names the head by the teacher's number for it, or by + if only the student supplies it.
 fn student_link(teacher: Analysis, student: Analysis, pairs: Pairs, word: Size) -> Text {
   head = student.tree.heads[word] else return with_function("root", student, word)
@@ -208,4 +210,35 @@ fn student_link(teacher: Analysis, student: Analysis, pairs: Pairs, word: Size) 
 fn with_function(link: Str, found: Analysis, word: Size) -> Text {
   function = found.functions[word].text()
   if function.is_empty() { link } else { "{link} as {function}" }
+}
+
+fn find_misses(teacher: Analysis, student: Analysis, pairs: Pairs) -> Map<Size, Text> {
+  var misses = Map<Size, Text>()
+  for word in 0..teacher.words.size {
+    if judge(teacher, student, pairs, word) != :right {
+      misses[word] = answer_text(teacher, student, pairs, word)
+    }
+  }
+
+  misses
+}
+
+// The student's link for one of the teacher's words, with only what's graded and in her spelling,
+// so that students who made the same mistake have the same text.
+fn answer_text(teacher: Analysis, student: Analysis, pairs: Pairs, word: Size) -> Text {
+  theirs = pairs.to_student[word] else return "not supplied"
+  link = match student.tree.heads[theirs].map(head => pairs.to_teacher[head]) {
+    none => "root"
+    some(none) => "→ + (supplied)"
+    some(some(hers)) => "→ {teacher.words[hers].id()} {teacher.words[hers].shown()}"
+  }
+
+  given = student.functions[theirs]
+  role = if teacher.functions[word].label.role is none { none } else { given.label.role }
+  match (given.is_conjunct(), role) {
+    (false, none) => link
+    (false, some(name)) => "{link} as {name}"
+    (true, none) => "{link} as conjunct"
+    (true, some(name)) => "{link} as conjunct:{name}"
+  }
 }
