@@ -93,6 +93,13 @@ pub fn grade(teacher: Analysis, student: Analysis) -> Grade {
       and columns.prints(result.differences, differences(teacher, student, pairs).1)
   }
 
+  // The class's report is made from these, so they're the same mistakes that the table has.
+  claim if succeeds {
+    pairs = pairing.pair(teacher, student)
+    are_misses(teacher, student, pairs, result.misses)
+      and result.has_extra_words == pairs.to_teacher.any(paired => paired is none)
+  }
+
   // Nothing is shown just when the score is perfect.
   claim if succeeds { result.score.is_perfect() == result.differences.is_empty() }
 
@@ -212,9 +219,28 @@ fn with_function(link: Str, found: Analysis, word: Size) -> Text {
   if function.is_empty() { link } else { "{link} as {function}" }
 }
 
+spec fn are_misses(
+  teacher: Analysis,
+  student: Analysis,
+  pairs: Pairs,
+  misses: Map<Size, Text>,
+) -> Bool {
+  every word in 0..teacher.words.size {
+    misses.has(word) == is_wrong(teacher, student, pairs, word)
+  }
+}
+
 fn find_misses(teacher: Analysis, student: Analysis, pairs: Pairs) -> Map<Size, Text> {
+  proved require pairs.to_student.size == teacher.words.size
+    and pairs.to_teacher.size == student.words.size
+  claim are_misses(teacher, student, pairs, result)
+
   var misses = Map<Size, Text>()
   for word in 0..teacher.words.size {
+    invariant every done in 0..teacher.words.size {
+      misses.has(done) == (done < word and is_wrong(teacher, student, pairs, done))
+    }
+
     if judge(teacher, student, pairs, word) != :right {
       misses[word] = answer_text(teacher, student, pairs, word)
     }

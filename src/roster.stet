@@ -1,9 +1,20 @@
 // Names the students of a class after their files.
 
+spec fn are_distinct(texts: [Text]) -> Bool {
+  every later, text in texts {
+    every earlier in 0..later { texts[earlier] != text }
+  }
+}
+
 // Returns the first path that's the same as an earlier one.
 pub fn find_repeat(paths: [Text]) -> Text? {
+  claim (result is none) == are_distinct(paths)
+
   var seen = Set<Text>()
-  for path in paths {
+  for at, path in paths {
+    invariant are_distinct(paths[..at])
+    invariant every text: Text { seen.has(text) == paths[..at].has(text) }
+
     if seen.has(path) { return path }
 
     seen.add(path)
@@ -13,6 +24,9 @@ pub fn find_repeat(paths: [Text]) -> Text? {
 }
 
 pub fn names(paths: [Text]) -> List<Text> {
+  // No two students have the same name, so nobody is blamed for another's mistake.
+  claim result.size == paths.size and (are_distinct(result) or not are_distinct(paths))
+
   short = paths.map(path => short_name(path))
   if find_repeat(short) is none { short } else { copy paths }
 }
