@@ -28,11 +28,22 @@ expect_exit 1 compare "$examples/teacher.txt" "$examples/student.txt"
 expect_line 'Total: 49 of 50 links agree, 1 of them with another role'
 expect_exit 2 links missing
 
+# A folder or a broken link among the students doesn't stop the marking.
+mkdir folder
+ln -s nowhere broken
+expect_exit 2 class "$examples/teacher.txt" folder/ broken "$examples/student.txt"
+expect_line 'folder: not read'
+expect_line 'broken: not read'
+expect_line 'student: 98%, 49 of 50 links agree, 1 of them with another role'
+
 # Output that's lost isn't a success.
 if [ -w /dev/full ]; then
   code=0
   "$PROGRAM" links "$examples/teacher.txt" --rules "$examples/rules.txt" > /dev/full 2> err || code=$?
   [ "$code" = 3 ] || { echo "a full disk: expected exit 3, got $code"; exit 1; }
+  code=0
+  "$PROGRAM" class "$examples/teacher.txt" missing --rules "$examples/rules.txt" > /dev/full 2> err || code=$?
+  [ "$code" = 3 ] || { echo "a full disk and a missing student: expected exit 3, got $code"; exit 1; }
 fi
 
 # More words than the New Testament has.
@@ -45,6 +56,17 @@ awk 'BEGIN { for (i = 1; i <= 40000; i++) print "[S [V α" i "] β—γ]" }' > h
 awk 'BEGIN { for (i = 40000; i > 1; i--) print "[S [V α" i "] β γ]" }' > theirs
 expect_exit 1 compare hers theirs
 expect_line 'Total: 119,997 of 120,000 links agree'
+expect_exit 1 class hers theirs hers
+expect_line 'theirs: 99%, 119,997 of 120,000 links agree'
+expect_line 'Sentence 40000: 2 of 2 right'
+
+# A very large class.
+mkdir class
+awk 'BEGIN { for (i = 1; i <= 2000; i++) { file = "class/" i; print "[S α [V β]]" > file; close(file) } }'
+echo '[S [V α] β]' > short
+expect_exit 1 class short class/*
+expect_line 'Sentence 1: 0 of 2,000 right'
+[ "$(grep -c ' 2,000  ' out)" -eq 2 ]
 
 # Many words that only dashes part.
 { echo '[S [V α]'; repeat 100000 'β—,—' | tr -d '\n'; echo 'γ]'; } > dashes
@@ -63,3 +85,9 @@ supplied() { repeat 50000 "[NP [N *$1] *$1"; echo '*'; repeat 50000 ']'; }
 { echo '[S [V α] β [NP [N δ]'; supplied ε; echo ']]'; } > theirs
 expect_exit 1 compare hers theirs
 expect_line 'Total: 100,003 of 100,004 links agree'
+
+# A long sentence in which nearly every word is missed.
+{ echo '[S [V α]'; repeat 100000 'β'; echo 'γ]'; } > hers
+{ echo '[S α'; repeat 100000 'β'; echo '[V γ]]'; } > theirs
+expect_exit 1 class hers theirs hers
+[ "$(grep -c ' theirs$' out)" -eq 100002 ]
