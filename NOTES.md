@@ -59,6 +59,7 @@
   `./anna.txt` are two students, and `Anna` isn't `anna`. A file that isn't read still has a name, which
   can clash with another.
 - A dot that begins a file's name doesn't begin an extension, so `.anna` is named `.anna`.
+- A name is printed as it is, even if it has a comma or a control character.
 - Any one student's file may be `-`, for standard input. That student is named `-`.
 - Answers that read alike share a row, even if one `as conjunct` is a role that's typed `:conjunct`.
 - A student who supplies an extra word isn't right in that sentence, even with no word missed.
