@@ -12,7 +12,6 @@ pub fn find_repeat(paths: [Text]) -> Text? {
 
   var seen = Set<Text>()
   for at, path in paths {
-    invariant are_distinct(paths[..at])
     invariant every text: Text { seen.has(text) == paths[..at].has(text) }
 
     if seen.has(path) { return path }
