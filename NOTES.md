@@ -1,5 +1,12 @@
 # Notes
 
+## Open questions
+- Should a supplied `*δέ` count as a listed postpositive? For now it doesn't, since its spelling would
+  then decide its link, and so the score, against rule 7.
+- Where should a listed word go if it leads the smallest clause around it, as in `[S δέ]`? It can't
+  depend on itself (rule 2). For now it keeps its link, so that its clause stays where I put it, and
+  it doesn't go on to the next clause out.
+
 ## Rules that must always hold
 1. Every word that I wrote appears exactly once, spelled as I wrote it and at its original position.
 2. A sentence's links form one tree: one word depends on nothing, and all the others lead up to it.
@@ -19,6 +26,8 @@
 11. Every mistake that `compare` shows is in the class's report under that student's name, and nobody
     is named for a mistake that they didn't make.
 12. A word's `missed` is the number of students named for it, each once.
+13. Listing a word as a postpositive changes no unlisted word's link, and no word's role.
+14. With no `postpositives` line, every answer is what the other rules give alone.
 
 ## Other rules that a user would notice
 - The program never supplies a word by itself. I write an implied verb by hand, and a clause without
@@ -39,6 +48,11 @@
 - `first` and `last` go by where each member begins.
 - A word outside a coordination that modifies all of it depends on the coordination's leading word,
   so its link doesn't say whether it's shared.
+- An entry of `postpositives` is read as a word in a sentence is, and has to be one written word. So
+  `δέ—γάρ`, `*δέ`, `[δέ]`, a mark alone and the empty entry after a last comma are refused. A comma
+  always ends an entry, and an entry may be repeated.
+- A listed word that leads a phrase takes the phrase's other words with it, since their links stay.
+- Only a phrase with a `clause` rule is a clause to a listed word. A coordination of clauses isn't one.
 - A student's text has to be the teacher's, apart from punctuation, case and how accents are encoded.
   A sentence that's miscopied, missing or reported earns none of its links.
 - Titles pair whatever their case and however their accents are encoded. Their punctuation counts.
