@@ -2,6 +2,8 @@
 import unicode
 import ./choosing { Choice, Pattern, Pick }
 import ./labels { is_name }
+import ./notation
+import ./words { Word }
 
 pub table Form | pattern: Str {
   phrase       | "KIND led by CHOICE, …"
@@ -16,15 +18,29 @@ pub data Rule {
   line: Int,
 }
 
-pub data Rules { by_kind: Map<Text, Rule> }
+pub data Rules {
+  by_kind: Map<Text, Rule>,
+  postpositives: Set<Text>,  // the acute key of each listed word
+}
+
 pub data BadRule { line: Int, message: Text }
 
+// A supplied word is never listed, or its spelling would decide its link and so a student's score.
+pub fn Rules.lists(self, word: Word) -> Bool {
+  word.origin == :written and @postpositives.has(word.acute_key())
+}
+
 pub fn parse(text: Str) -> Rules {
-  var by_kind = Map<Text, Rule>()
+  var by_kind = Map<Text, Rule>(), postpositives = Set<Text>()
   for at, whole_line in text.lines() {
     line = at + 1
     parts = unicode.words(whole_line.cut('#').0)
     if parts.is_empty() { continue }
+
+    if parts[0] == "postpositives" {
+      for entry in parts[1..].join(" ").split(',') { postpositives.add(parse_entry(entry, line)) }
+      continue
+    }
 
     (kind, rule) = parse_rule(parts, line)
     if by_kind.get(kind) is some(earlier) {
@@ -34,7 +50,22 @@ pub fn parse(text: Str) -> Rules {
     by_kind[kind] = rule
   }
 
-  Rules { by_kind }
+  Rules { by_kind, postpositives }
+}
+
+// Returns a postpositive's key. The entry is read as a sentence, so that a word is the same thing
+// in both files.
+fn parse_entry(entry: Str, line: Int) -> Text {
+  malformed = BadRule {
+    line,
+    message: "expected single words with commas between them, as in: postpositives δέ, γάρ",
+  }
+
+  sentences = notation.parse("[entry {entry} ]") catch _ { fail malformed }
+  [sentence] = sentences else fail malformed
+  [word] = sentence.words else fail malformed
+  if sentence.brackets.size > 1 { fail malformed }
+  word.acute_key()
 }
 
 fn parse_rule(parts: [Str], line: Int) -> (Text, Rule) {

@@ -56,3 +56,38 @@ test "a pattern can ask for a kind, a role or both" {
   expect outcome(":head", "N Adj:head") == :leader(1)
   expect outcome("N:head", "N Adj:head N:head") == :leader(2)
 }
+
+// Says whether the rules list a word, as it's typed in a sentence.
+fn is_listed(typed: Str, rules_text: Str) -> Bool {
+  parse(rules_text).lists(notation.parse("[S {typed} ω]")[0].words[0])
+}
+
+test "postpositives lines may stand anywhere, and add up" {
+  text = "postpositives δέ,γάρ  # οὖν\nclause S led by V\n\tpostpositives\u{a0}δ’ , δέ"
+  expect is_listed(each("δέ", "γάρ", "δ’"), text)
+  expect not is_listed(each("οὖν", "postpositives"), text)
+  expect parse(text).by_kind.keys() == ["S"]
+}
+
+test "a word is listed whatever its punctuation, case and encoding, and with a grave or an acute" {
+  spellings = ["δέ", "δὲ", "«Δέ,", "ΔῈ·", "δ\u{1f73}", "δε\u{301}", "δε\u{300}", `\[δὲ\]`, "δέ—"]
+  expect is_listed(each(spellings), "postpositives {each(spellings).replace(",", "")}")
+  expect is_listed(each("ἂν", "Ἂν", "\u{1fcd}Αν", "\u{1fce}Αν"), "postpositives ἄν")
+  expect is_listed(each("δ'", "δ\u{2bc}", "δ\u{1fbd}"), "postpositives δ’")
+}
+
+test "other accents and breathings count, and an elided form is another word" {
+  expect not is_listed(each("δε", "δ’", "οὐδέ", "οὗν", "οὔν", "τέ"), "postpositives δέ, οὖν, τε")
+}
+
+test "a supplied word is never listed" {
+  expect not is_listed(each("*δέ", "*"), "postpositives δέ")
+}
+
+test "a postpositives line with no entry, or one that isn't one written word, is refused" {
+  missing = ["", "# δέ", ",", "δέ,", ", δέ", "δέ,, γάρ", "·", "δέ, ’"]
+  several = ["μέν τε", "δέ, μέν\u{a0}τε", "μέν—τε", "μέν] [X τε", "δέ *"]
+  marked_up = ["*δέ", "[δέ]", "[N δέ]", "δέ]", "δέ\\", "δ\u{1}έ"]
+  expect mistake_in("postpositives δέ\npostpositives {each(missing[..] + several + marked_up)}")
+    == "2: expected single words with commas between them, as in: postpositives δέ, γάρ"
+}

@@ -84,6 +84,9 @@ pub fn Word.key(self) -> Text {
   unicode.name_key(letters)
 }
 
+// The same, but a grave accent counts as the acute that it stands for, so δὲ has the key of δέ.
+pub fn Word.acute_key(self) -> Text { unicode.nfd(@key()).replace("\u{300}", "\u{301}") }
+
 // Unicode counts U+02BC as a letter, but Greek editions use it for the apostrophe of elision.
 pub fn is_punctuation(c: Char) -> Bool {
   unicode.is_punctuation_or_symbol(c) or unicode.is_default_ignorable(c) or c == '\u{2bc}'
