@@ -5,6 +5,7 @@ import ./labels { Label }
 import ./meaning { follows_rules, has_leader, is_chosen, is_linked, role_of }
 import ./notation { Sentence }
 import ./phrases { Node, Problem }
+import ./postpositives
 import ./rules { Rules }
 import ./tree { Shape, Tree, has_tops }
 import ./words { Word }
@@ -74,7 +75,8 @@ fn link_words(words: [Word], nodes: [Node], standings: [Standing], rules: Rules)
 
   leads = find_leads(words, nodes, standings, rules)
   parents = List<Size>.filled_by(nodes.size - 1, at => nodes[at].parent else never)
-  hosts = coordination.find_hosts(nodes, words.size, standings)
+  var hosts = coordination.find_hosts(nodes, words.size, standings)
+  postpositives.hang_on_clauses(edit hosts, words, nodes, standings, leads, rules)
   shape = Shape { word_count: words.size, parents, hosts, leads }
   linked = tree.link(shape)
   prove every at in words.size..nodes.size {
@@ -138,9 +140,7 @@ fn find_functions(
         and functions[word].leads_clause == leads_clause_before(nodes, rules, linked, word, at)
     }
 
-    if rules.by_kind.get(nodes[at].label.kind) is some(rule) and rule.form == :clause {
-      functions[linked.leaders[at]].leads_clause = true
-    }
+    if rules.is_clause(nodes[at].label.kind) { functions[linked.leaders[at]].leads_clause = true }
   }
 
   functions

@@ -122,3 +122,40 @@ test "a role rises through any depth until something stops it, and changes no li
 test "the rules don't match a role that a phrase only takes from its member" {
   expect links_of("[S [V α] [NP [N:subject β]]]", "clause S led by :subject, V") == "α>root β>1"
 }
+
+fn listed_links_of(text: Str) -> Text { links_of(text, "{sample_rules}\npostpositives δέ, γάρ") }
+
+test "a listed word depends on its clause's leader, however deep it's typed" {
+  expect listed_links_of(
+    "[S [PP [P ἐν] [NP [NP τῇ {each("δὲ", "[X δὲ]", "[X [Y δὲ]]")} [N α]]]] [V β]]"
+  ) == "ἐν>5 τῇ>4 δὲ>5 α>1 β>root"
+  expect listed_links_of("[NP [N α] [S [NP δὲ γὰρ [N β]] [V *]]]")
+    == "α>root δὲ>s1 γὰρ>s1 β>s1 (supplied)>1"
+}
+
+test "a listed word's clause is the one that the tags make" {
+  expect listed_links_of("[S [S@a [V α]] [V β] [@a [NP δὲ [N γ]]]]") == "α>2 β>root δὲ>1 γ>1"
+  expect listed_links_of("[S [NP@a [N α]] [S [V β] [@a δὲ]] [V γ]]") == "α>4 β>4 δὲ>4 γ>root"
+}
+
+test "a listed word that leads a phrase keeps its dependents" {
+  expect listed_links_of("[S [PP [P ἐν] [NP ὁ δέ]] [V α]]") == "ἐν>4 ὁ>3 δέ>4 α>root"
+}
+
+test "a listed word keeps its link if it is or leads a conjunct or a conjunction" {
+  expect listed_links_of("[S [V α] [Coord [N β] δὲ [N γ]]]") == "α>root β>1 δὲ>4 γ>2"
+  expect listed_links_of("[S [V α] [Coord [N β] [NP ὁ δέ]]]") == "α>root β>1 ὁ>4 δέ>2"
+  expect listed_links_of("[S [V α] [PP [P ἐν] [NP ὁ [Coord [N δέ] [N γ]]]]]")
+    == "α>root ἐν>1 ὁ>4 δέ>2 γ>4"
+}
+
+test "a listed word keeps its link if it leads its smallest clause, or has none" {
+  expect listed_links_of("[S α [VP [V δέ] β]]") == "α>2 δέ>root β>2"
+  expect listed_links_of("[S [V α] [NP [N β] [S δέ]]]") == "α>root β>1 δέ>2"
+  expect listed_links_of("[S [V α] [PP [P ἐν] [NP ὁ [S [V δέ]]]]]") == "α>root ἐν>1 ὁ>4 δέ>2"
+  expect listed_links_of("[Coord [S [V α]] [NP δὲ [N β]]]") == "α>root δὲ>3 β>1"
+}
+
+test "a supplied word's link doesn't depend on whether its spelling is listed" {
+  expect listed_links_of("[S [NP *δέ [N α]] [V β]]") == "(supplied: δέ)>1 α>2 β>root"
+}

@@ -25,6 +25,10 @@ pub data Rules {
 
 pub data BadRule { line: Int, message: Text }
 
+pub fn Rules.is_clause(self, kind: Str) -> Bool {
+  @by_kind.get(kind) is some(rule) and rule.form == :clause
+}
+
 // A supplied word is never listed, or its spelling would decide its link and so a student's score.
 pub fn Rules.lists(self, word: Word) -> Bool {
   word.origin == :written and @postpositives.has(word.acute_key())

@@ -1,10 +1,11 @@
 // Turns phrases whose leading members are known into a tree of word-to-word links.
 
-// The nodes are a sentence's words and then its phrases, each after all that it contains.
+// The nodes are a sentence's words and then its phrases, each after all that it contains. A node
+// hangs on its parent or a later phrase, or else on a sibling that does.
 pub data Shape {
   word_count: Size,
   parents: List<Size>,  // for each node but the last, which is the whole sentence
-  hosts: List<Size>,    // what each of those hangs on: its parent, or a sibling that hangs on that
+  hosts: List<Size>,    // what each of those hangs on
   leads: List<Size>,    // for each node, the member that leads it. A word leads itself.
 }
 
@@ -14,9 +15,9 @@ pub fn Shape.is_nested(self) -> Bool {
     and (every node, parent in @parents { node < parent < @leads.size and parent >= @word_count })
     and @hosts.size == @parents.size
     and (every node, host in @hosts {
-      host == @parents[node]
+      @parents[node] <= host < @leads.size
         or (host < @hosts.size
-          and @hosts[host] == @parents[host]
+          and @hosts[host] >= @parents[host]
           and @parents[host] == @parents[node])
     })
     and (every word in 0..@word_count { @leads[word] == word })
@@ -105,7 +106,7 @@ pub fn link(shape: Shape) -> Tree {
 // A node ranks above every node in a larger phrase, and above a sibling that it hangs on.
 fn rank(shape: Shape, node: Size) -> Size {
   parent = shape.parents.get(node) else return 0
-  2 * (shape.parents.size - parent) + if shape.hosts[node] == parent { 1 } else { 2 }
+  2 * (shape.parents.size - parent) + if shape.hosts[node] >= parent { 1 } else { 2 }
 }
 
 spec fn is_top(shape: Shape, node: Int) -> Bool {
@@ -181,6 +182,18 @@ test "each word depends on the leader of the smallest phrase that it doesn't lea
   })
 
   expect tree.root == 0 and tree.heads == [none, 2, 0] and tree.tops == [4, 1, 3]
+}
+
+test "a word can hang on a phrase further out" {
+  // [S ἐδάκρυσεν [NP δὲ Ἰησοῦς]]
+  tree = link(Shape {
+    word_count: 3,
+    parents: [4, 3, 3, 4],
+    hosts: [4, 4, 3, 4],
+    leads: [0, 1, 2, 2, 0],
+  })
+
+  expect tree.heads == [none, 0, 0] and tree.heads_first()[0] == 0
 }
 
 test "a shape with a loop or a leader from outside isn't nested" {
