@@ -1,5 +1,5 @@
-// Draws phrases with coordination, roles and any amount of interruption, writes them as brackets,
-// and works out their links from README.md alone.
+// Draws phrases with coordination, roles, listed words and any amount of interruption, writes them
+// as brackets, and works out their links from README.md alone.
 import ./grading
 import ./links
 import ./phrases
@@ -17,15 +17,29 @@ table Spelling | typed: Str | shown: Str {
   quoted       | "« ω » ·"  | "«ω»·"
   escaped      | `\[ω\]\*`  | "[ω]*"
   supplied     | "*ω"       | "(supplied: ω)"
+  particle     | "Δὲ"       | "Δὲ"
+}
+
+table Listing | line: Str {
+  nothing     | ""
+  particle    | "postpositives δέ"
+  omega       | "postpositives ω"
+  both        | "postpositives δέ, ω"
 }
 
 data DrawnPhrase { outer: u8, kind: PhraseKind, role: Role? }
 data DrawnWord { outer: u8, kind: WordKind, role: Role?, spelling: Spelling }
-data Drawing { root: PhraseKind, phrases: Few<DrawnPhrase>, words: Few<DrawnWord> }
+
+data Drawing {
+  root: PhraseKind,
+  phrases: Few<DrawnPhrase>,
+  words: Few<DrawnWord>,
+  listing: Listing,
+}
 
 // The words come first, and then the whole sentence and the other phrases.
 data Item { kind: Text, role: Text?, outer: Int? }
-data Model { spellings: List<Spelling>, items: List<Item>, style: Style }
+data Model { spellings: List<Spelling>, items: List<Item>, style: Style, listing: Listing }
 
 fn model_of(drawing: Drawing, style: Style) -> Model {
   words = drawing.words + [DrawnWord { outer: 1, kind: :verb, role: none, spelling: :plain }]
@@ -43,7 +57,7 @@ fn model_of(drawing: Drawing, style: Style) -> Model {
     })
   }
 
-  Model { spellings: words.map(word => word.spelling), items, style }
+  Model { spellings: words.map(word => word.spelling), items, style, listing: drawing.listing }
 }
 
 fn indexes(count: Int) -> List<Int> { List<Int>.filled_by(count, at => at) }
@@ -98,6 +112,7 @@ fn Model.rules(self) -> Text {
     clause S led by V, first :subject, last word, first S
     phrase NP led by last N:object, first N, last NP, first word, last V
     coordination Coord joined by Conj, word led by {@style.name.replace("_", " ")}, first conjunct
+    {@listing.line}
     """
 }
 
@@ -165,7 +180,22 @@ fn Model.role(self, item: Int) -> Text? {
   if role == "object" { none } else { role }
 }
 
+fn Model.is_listed(self, word: Int) -> Bool {
+  match @spellings[word] {
+    :supplied => false
+    :particle => @listing is :particle | :both
+    else => @listing is :omega | :both
+  }
+}
+
 fn Model.head(self, word: Int) -> Int? {
+  if @is_listed(word)
+      and @path(word).last_where(item => @items[item].kind == "S") is some(clause)
+      and @leader(clause) != word
+      and not @path(word).any(item => @leader(item) == word and @part(item) != "") {
+    return @leader(clause)
+  }
+
   top = @top(word)
   phrase = try @items[top].outer
   conjuncts = @in_part(phrase, "conjunct")
@@ -208,6 +238,33 @@ test "the links and roles are the ones that the rules give" (drawing: Drawing, s
     == indexes(model.spellings.size).map(word => model.row(word))
 }
 
+test "listing words changes no unlisted word's link, and no word's role" (
+  drawing: Drawing,
+  style: Style,
+) {
+  model = model_of(drawing, style)
+  if model.undecided() > 0 { return }
+
+  before = analyzed(model.brackets(true), Model { ..model, listing: :nothing }.rules())
+  after = analyzed(model.brackets(true), model.rules())
+  expect after.functions == before.functions
+  for word, head in after.tree.heads {
+    expect model.is_listed(word) or head == before.tree.heads[word]
+  }
+}
+
+test "respelling the supplied words changes no link, whatever is listed" (
+  drawing: Drawing,
+  style: Style,
+) {
+  model = model_of(drawing, style)
+  if model.undecided() > 0 { return }
+
+  text = model.brackets(true)
+  expect analyzed(text.replace("*ω", "*δέ"), model.rules()).tree.heads
+    == analyzed(text, model.rules()).tree.heads
+}
+
 test "a grade shows just the words whose head, coordination or role differs" (
   drawing: Drawing,
   style: Style,
@@ -216,8 +273,13 @@ test "a grade shows just the words whose head, coordination or role differs" (
 ) {
   written = drawing.words.filter(word => word.spelling != :supplied)
   hers = model_of(Drawing { ..drawing, words: written }, style)
-  moved =
-    written.map(word => DrawnWord { ..word, outer: word.outer +% shift, role, spelling: :plain })
+  moved = written.map(word => DrawnWord {
+    ..word,
+    outer: word.outer +% shift,
+    role,
+    spelling: if word.spelling == :particle { :particle } else { :plain },
+  })
+
   theirs = model_of(Drawing { ..drawing, words: moved }, style)
   if hers.undecided() + theirs.undecided() > 0 { return }
 
