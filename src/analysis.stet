@@ -2,7 +2,7 @@
 import ./choosing { Outcome }
 import ./coordination { Part, Standing, find_standings }
 import ./labels { Label }
-import ./meaning { follows_rules, has_leader, is_chosen, is_linked, role_of }
+import ./meaning { follows_rules, has_leader, has_right_head, is_chosen, is_linked, role_of }
 import ./notation { Sentence }
 import ./phrases { Node, Problem }
 import ./postpositives
@@ -52,35 +52,53 @@ pub fn analyze(sentence: Sentence, rules: Rules) -> Analysis {
   claim if succeeds {
     nodes = phrases.join(sentence).nodes
     standings = find_standings(nodes, rules)
-    follows_rules(nodes, standings, rules, result.tree)
+    listed = postpositives.find_listed(sentence.words, rules)
+    follows_rules(listed, nodes, standings, rules, result.tree)
       and are_functions(nodes, standings, rules, result.tree, result.functions)
   }
 
   nodes = phrases.join(sentence).nodes
   standings = find_standings(nodes, rules)
-  linked = link_words(sentence.words, nodes, standings, rules)
+  listed = postpositives.find_listed(sentence.words, rules)
+  linked = link_words(sentence.words, listed, nodes, standings, rules)
   functions = find_functions(nodes, standings, rules, linked)
   Analysis { words: sentence.words, tree: linked, functions }
 }
 
-fn link_words(words: [Word], nodes: [Node], standings: [Standing], rules: Rules) -> Tree {
+fn link_words(
+  words: [Word],
+  listed: [Bool],
+  nodes: [Node],
+  standings: [Standing],
+  rules: Rules,
+) -> Tree {
   proved require phrases.are_phrases(nodes, words.size) and standings.size == nodes.size
+  proved require listed.size == words.size
   claim succeeds
     == every at in words.size..nodes.size { has_leader(nodes[at], words.size, standings, rules) }
   claim if succeeds {
     result.heads.size == words.size
-      and follows_rules(nodes, standings, rules, result)
+      and follows_rules(listed, nodes, standings, rules, result)
       and has_tops(result)
   }
 
   leads = find_leads(words, nodes, standings, rules)
   parents = List<Size>.filled_by(nodes.size - 1, at => nodes[at].parent else never)
   var hosts = coordination.find_hosts(nodes, words.size, standings)
-  postpositives.hang_on_clauses(edit hosts, words, nodes, standings, leads, rules)
+  postpositives.hang_on_clauses(edit hosts, listed, nodes, standings, leads, rules)
   shape = Shape { word_count: words.size, parents, hosts, leads }
   linked = tree.link(shape)
+  prove every member, parent in shape.parents {
+    if shape.leads[parent] != member {
+      has_right_head(listed, nodes, standings, rules, linked, member)
+    }
+  } by {
+    postpositives.follow_their_words(listed, nodes, standings, rules, linked)
+    prove linked.heads[linked.leaders[member]] == linked.leaders[shape.hosts[member]]
+  }
+
   prove every at in words.size..nodes.size {
-    is_linked(nodes, standings, rules, linked, at, shape.leads[at])
+    is_linked(listed, nodes, standings, rules, linked, at, shape.leads[at])
   }
 
   linked

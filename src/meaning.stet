@@ -50,9 +50,64 @@ pub spec fn has_leader(phrase: Node, word_count: Int, standings: [Standing], rul
   any chosen in 0..phrase.members.size { is_chosen(phrase, word_count, standings, rules, chosen) }
 }
 
+pub spec fn is_clause(phrase: Node, rules: Rules) -> Bool {
+  rules.by_kind.get(phrase.label.kind) is some(rule) and rule.form == :clause
+}
+
+// The smallest clause around a node.
+pub spec fn clause_around(nodes: [Node], rules: Rules, at: Size) -> Size? {
+  decreases nodes.size - at
+  claim if result is some(clause) {
+    at < clause < nodes.size and nodes[at].parent is some(parent) and parent <= clause
+  }
+
+  node = nodes.get(at) else return none
+  parent = node.parent else return none
+  if not (at < parent < nodes.size) { return none }
+  if is_clause(nodes[parent], rules) { parent } else { clause_around(nodes, rules, parent) }
+}
+
+// The word is listed, and neither is nor leads a conjunct, a conjunction or a clause.
+pub spec fn goes_to_clause(
+  listed: [Bool],
+  nodes: [Node],
+  standings: [Standing],
+  rules: Rules,
+  linked: Tree,
+  word: Int,
+) -> Bool {
+  listed[word] and every at, leader in linked.leaders {
+    if leader == word {
+      standings[at].part == :member and (at == word or not is_clause(nodes[at], rules))
+    }
+  }
+}
+
+// A member's leading word depends on its clause's if it goes there. Otherwise it depends on its
+// phrase's, or on its conjunct's if it's a conjunction.
+pub spec fn has_right_head(
+  listed: [Bool],
+  nodes: [Node],
+  standings: [Standing],
+  rules: Rules,
+  linked: Tree,
+  member: Int,
+) -> Bool {
+  word = linked.leaders[member]
+  if goes_to_clause(listed, nodes, standings, rules, linked, word)
+      and clause_around(nodes, rules, word) is some(clause) {
+    return linked.heads[word] == linked.leaders[clause]
+  }
+
+  any host, leader in linked.leaders {
+    hangs_on(nodes, linked.heads.size, standings, member, host) and linked.heads[word] == leader
+  }
+}
+
 // `lead` is the member that the rules choose. Its leading word leads the phrase, and each other
-// member's depends on that, or on its conjunct's if it's a conjunction.
+// member's has the right head.
 pub spec fn is_linked(
+  listed: [Bool],
   nodes: [Node],
   standings: [Standing],
   rules: Rules,
@@ -67,15 +122,13 @@ pub spec fn is_linked(
   })
     and linked.leaders[phrase] == linked.leaders[lead]
     and every member in members {
-      member == lead or any host, leader in linked.leaders {
-        hangs_on(nodes, word_count, standings, member, host)
-          and linked.heads[linked.leaders[member]] == leader
-      }
+      member == lead or has_right_head(listed, nodes, standings, rules, linked, member)
     }
 }
 
 // Every link is one that the rules give.
 pub spec fn follows_rules(
+  listed: [Bool],
   nodes: [Node],
   standings: [Standing],
   rules: Rules,
@@ -87,7 +140,7 @@ pub spec fn follows_rules(
     and linked.root == linked.leaders[nodes.size - 1]
     and every phrase in word_count..nodes.size {
       linked.leads[phrase] < phrase
-        and is_linked(nodes, standings, rules, linked, phrase, linked.leads[phrase])
+        and is_linked(listed, nodes, standings, rules, linked, phrase, linked.leads[phrase])
     }
 }
 

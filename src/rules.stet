@@ -31,7 +31,7 @@ pub fn Rules.is_clause(self, kind: Str) -> Bool {
 
 // A supplied word is never listed, or its spelling would decide its link and so a student's score.
 pub fn Rules.lists(self, word: Word) -> Bool {
-  word.origin == :written and @postpositives.has(word.acute_key())
+  word.origin == :written and not @postpositives.is_empty() and @postpositives.has(word.acute_key())
 }
 
 pub fn parse(text: Str) -> Rules {
