@@ -94,7 +94,6 @@ fn link_words(
     }
   } by {
     postpositives.follow_their_words(listed, nodes, standings, rules, linked)
-    prove linked.heads[linked.leaders[member]] == linked.leaders[shape.hosts[member]]
   }
 
   prove every at in words.size..nodes.size {
