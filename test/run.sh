@@ -2,13 +2,14 @@
 # Runs the built program, $PROGRAM, on the examples and on very large inputs.
 set -eu
 examples=$(dirname "$0")/../examples
+rules=$examples/rules.txt
 
-# Runs a command with the example rules, keeps its output in out and err, and checks its exit code.
+# Runs a command with those rules, keeps its output in out and err, and checks its exit code.
 expect_exit() {
   expected=$1
   shift
   code=0
-  "$PROGRAM" "$@" --rules "$examples/rules.txt" > out 2> err || code=$?
+  "$PROGRAM" "$@" --rules "$rules" > out 2> err || code=$?
   [ "$code" = "$expected" ] || { echo "$*: expected exit $expected, got $code: $(head err)"; exit 1; }
 }
 
@@ -91,3 +92,18 @@ expect_line 'Total: 100,003 of 100,004 links agree'
 { echo '[S α'; repeat 100000 'β'; echo '[V γ]]'; } > theirs
 expect_exit 1 class hers theirs hers
 [ "$(grep -c ' theirs$' out)" -eq 100002 ]
+
+# The rest have very many words listed.
+rules=listing
+{ cat "$examples/rules.txt"; awk 'BEGIN { for (i = 1; i <= 20000; i++) print "postpositives δέ, ω" i }'; } > listing
+
+# The long file again, answered without its tags.
+repeat 40000 '[S [NP:subject ὁ δὲ [N Ἰησοῦς]] [V *ἦν] ἐκεῖ.]' > untagged
+expect_exit 0 compare long untagged
+expect_line 'Total: 200,000 of 200,000 links agree'
+
+# A listed word at every depth of one sentence.
+{ echo '[S [V α]'; repeat 100000 '[NP δὲ [N'; echo 'β'; repeat 100000 ']]'; echo ']'; } > deep
+expect_exit 0 links deep
+[ "$(grep -c ' δὲ  *→ 1 α$' out)" -eq 100000 ]
+expect_exit 0 outline --phrases deep
