@@ -71,3 +71,80 @@ first, fourth and fifth add `postpositives δέ, γάρ, δ’` to the rules.
    accepted as one word, and so are `δέ·γάρ` and `δέ/γάρ`. No link moves, and nothing says why.
 6. **A written word can vanish into a supplied one.** `[S [V ἦν] *—τότε]` prints `(supplied: —τότε)`,
    since the dash has no letter before it, and τότε has no position. `*ἦν,τότε` does the same.
+
+## 2027-01-09, at 1739ddf
+
+A second review of the same code, so the findings above still stand. Two more bugs, both small. I found
+no link that goes against the rules, and no panic.
+
+I tried outlines of mixed coordinations, slips in typing the markup, skipped and repeated answers, and
+closed input and output. Three checks against answers worked out apart found nothing: 6,480 respellings
+of the polytonic letters all matched; 6,000 random scores broke their ties by roles and then by total,
+as NOTES.md says; and each of 9,011 unanalyzed sentences had its own report at the right line and
+column, with LF, CR LF or CR. The slowest run, at 4 s, was 8,000 reported sentences on one line. One
+coordination of 8,000 clauses took about a second or less, flat or nested.
+
+Every case below uses examples/rules.txt.
+
+### Bugs
+
+**1. An outline says that a finished clause is interrupted, and gives it another conjunct's words.**
+The last command of John 5:8 is one word, so it's typed with no `[S` of its own. Run `outline`:
+
+    [Coord [S [V Ἔγειρε]] [S [V ἆρον] [NP τὸν [N κράβαττόν] σου]] [Conj καὶ] [V περιπάτει]]
+
+- Right: no `…`, and καὶ περιπάτει isn't shown as part of the first clause. By README.md, `…` shows
+  where a clause is interrupted, and this one closes after Ἔγειρε. `links` makes ἆρον and περιπάτει
+  conjuncts alike, and `[S [V περιπάτει]]` gives `6-7  conjunct → 1  καὶ περιπάτει`.
+- Got, with exit code 0, and likewise where the last conjunct is a `[VP …]`:
+
+      1    main          Ἔγειρε …
+      2-5  conjunct → 1  ἆρον τὸν κράβαττόν σου
+      6-7  continues 1   … καὶ περιπάτει
+
+**2. In a decomposed file, a breathing and accent before a bracket become a word.** This is rare. The
+student types `[S ῎[V Εστιν] θεός]`, and the file is saved in decomposed form (NFD), so that ῎ is U+1FBF
+and U+0301. Run `compare` against the teacher's `[S [V Ἔστιν] θεός]`.
+
+- Right: `2 of 2 links agree`, as with the same file undecomposed, where ῎ is U+1FCE. By NOTES.md, how
+  accents are encoded doesn't count, and a mark that's typed against a bracket joins its word.
+- Got: `0 of 2 links agree` and `The texts differ at word 1`. `links` numbers the sign as word 1, and
+  so moves every other word's position, with exit code 0.
+
+### For the owner to decide
+
+These follow README.md, NOTES.md or a ticket, or could fairly be wanted, but each could hurt. The
+likeliest come first. The second and fifth add `postpositives δέ` to the rules.
+
+1. **A period after a sentence's last bracket refuses the whole file.** One
+   `[S πάντοτε [V χαίρετε]].` makes a student `not read`, with `this stands outside any sentence's
+   brackets`. NOTES.md doesn't list this refusal, and says that a mark at either end of a sentence
+   joins the nearest word. Should it join here too?
+2. **A listed δέ in a word's own bracket costs the whole sentence.** Against your
+   `[S [Pron:subject ὁ] δὲ [V εἶπεν]]`, a student's `[S [Pron:subject ὁ δὲ] [V εἶπεν]]` gets 0 of 3,
+   since `there's no rule for Pron`. If NP's rule ends in `word`, `[NP:subject ὁ δὲ]` is a tie, and with
+   `last word`, δὲ is the subject. Should a listed word be passed over when a leader is chosen?
+3. **Some slips in the markup change the links with no report, even in your own file.**
+   - A space in a label, as in `[NP :subject ὁ [N Ἰησοῦς]]`, makes `:subject` a written word. So does
+     `[NP @a …]` with `@a`, and the pieces aren't joined.
+   - A kind that no rule names is passed over, so καλός leads `[NP ὁ [Noun ποιμὴν] ὁ [Adj καλός]]`.
+   - One tag on two phrases of a clause merges them, so αὐτοῖς depends on λόγον in
+     `[S [NP@a [N λόγον]] [V ἔδωκεν] [@a καλὸν] [NP@a [Pron αὐτοῖς]] δὲ [@a πᾶσιν]]`.
+4. **Without titles, `class` can name a student for the wrong mistake.** One who skips the first of
+   three sentences and misspells a word of the third is `Miscopied:` under the first and `Missing:`
+   under the third. `compare` never shows the misspelled word. That's the third round of pairing, but
+   it goes against rule 11 of NOTES.md.
+5. **Listing δέ takes it from the second of two coordinated verbs.** In
+   `[S [Coord [VP [V ζητεῖτε]] [VP [V εὑρίσκετε] δὲ οὐδέν]]]`, δὲ depends on εὑρίσκετε without the list,
+   and on ζητεῖτε with it.
+6. **A role's case counts.** A student's `:Subject` for your `:subject` is `another role`, though case
+   doesn't count in words or titles. Neither README.md nor NOTES.md says so.
+7. **Joining files can lose a sentence, with exit code 0.** If the first ends in a comment with no line
+   end, the second's first line becomes part of that comment, even after a byte order mark. Joined
+   rules are refused at such a mark, with `a rule begins with phrase, clause or coordination`.
+8. **A noun that's coordinated with a participle's phrase is outlined by their order.** As the subject
+   of a clause, `οἱ οὐρανοὶ καὶ οἱ ἐν αὐτοῖς σκηνοῦντες` gives οἱ οὐρανοὶ an indented line, as if it were a
+   clause. The other way round, οἱ οὐρανοὶ is on the participle's line.
+9. **Two more edges of what counts as the same text.** `ἡμέρᾳ` passes as a copy of `ἡμέραι`, since an iota
+   subscript counts as an iota. But `’Ιησοῦς` is a miscopy of `Ἰησοῦς` if its breathing is typed as U+2019,
+   U+02BC or U+0313.
