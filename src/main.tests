@@ -964,3 +964,72 @@ test "an entry of two words refuses the rules" with scenarios {
     )
   })
 }
+
+// Runs a command on the teacher's file, t.txt, and a student's, s.txt.
+fn run_compare(hers: Str, theirs: Str, rules_text: Str = class_rules) -> CommandResult {
+  write_file("s.txt", theirs)
+  run_listing("compare --rules rules.txt t.txt s.txt", hers, rules_text)
+}
+
+test "a right copy agrees, with a grave, an elision or a breathing typed another way"
+    with scenarios {
+  hers = """
+    = Acts 15:29
+    [S [V Ἔῤῥωσθε]]
+    = grave
+    [S [V ἐστιν] [N:subject χαρά], εἰρήνη]
+    = elided
+    [S ἀλλ’ [V ἦλθεν] [PP [P δι’] αὐτοῦ] [PP [P παρ’] ἡμῶν]]
+    = another word
+    [S οὐ [V μένει]]
+    = another accent
+    [S [V μένει]]
+    """
+  theirs = """
+    = Acts 15:29
+    [S [V \u{1fce}Εῤῥωσθε]]
+    = grave
+    [S [V ἐστιν] [N:subject χαρὰ] εἰρήνη]
+    = elided
+    [S ἀλλ\u{313} [V ἦλθεν] [PP [P δἰ] αὐτοῦ] [PP [P παρ\u{313}] ἡμῶν]]
+    = another word
+    [S ου [V μένει]]
+    = another accent
+    [S [V μενεῖ]]
+    """
+  stdout = """
+    Acts 15:29: 1 of 1 link agrees
+
+    grave: 3 of 3 links agree
+
+    elided: 6 of 6 links agree
+
+    another word: 0 of 2 links agree
+      The texts differ at word 1: the teacher has οὐ, and the student has ου.
+
+    another accent: 0 of 1 link agrees
+      The texts differ at word 1: the teacher has μένει, and the student has μενεῖ.
+
+    Total: 10 of 13 links agree
+
+    """
+  with_tool(() => {
+    expect run_compare(hers, theirs) == CommandResult { exit_code: 1, stdout }
+  })
+}
+
+test "a listed word may be elided with a breathing, and prints as typed" with scenarios {
+  hers = "= elided\n[S [NP:subject ὁ δ\u{313} [N ἄγγελος]] [V ἦλθεν]]"
+  stdout = """
+    elided
+      1  ὁ        → 3 ἄγγελος
+      2  δ\u{313}        → 4 ἦλθεν
+      3  ἄγγελος  → 4 ἦλθεν    subject
+      4  ἦλθεν    root
+
+    """
+  with_tool(() => {
+    expect run_listing("links --rules rules.txt t.txt", hers, "{class_rules}\npostpositives δ’")
+      == CommandResult { stdout }
+  })
+}
