@@ -1,6 +1,9 @@
 # Notes
 
 ## Open questions
+- Should a grave match an acute, and a last breathing an apostrophe, in titles and supplied words too?
+  For now they don't, since neither is a sentence's text. So a misplaced `*ἐστὶν` for my `*ἐστίν` is
+  two mistakes.
 - Should a supplied `*δέ` count as a listed postpositive? For now it doesn't, since its spelling would
   then decide its link, and so the score, against rule 7.
 - Where should a listed word go if it leads the smallest clause around it, as in `[S δέ]`? It can't
@@ -53,8 +56,11 @@
   always ends an entry, and an entry may be repeated.
 - A listed word that leads a phrase takes the phrase's other words with it, since their links stay.
 - Only a phrase with a `clause` rule is a clause to a listed word. A coordination of clauses isn't one.
-- A student's text has to be the teacher's, apart from punctuation, case and how accents are encoded.
-  A sentence that's miscopied, missing or reported earns none of its links.
+- A sentence that's miscopied, missing or reported earns none of its links.
+- A breathing that's typed before a word is its first letter's, unless the word begins with a consonant
+  other than ρ, or already has a breathing on that letter or its diphthong.
+- A breathing ends a word even if punctuation follows it, or its letter has an iota subscript, but not
+  if an accent follows it. Only a Greek letter counts as a consonant.
 - Titles pair whatever their case and however their accents are encoded. Their punctuation counts.
   Two sentences with no title don't have the same title, so they can't pair in the first round.
 - A sentence that only the student has, or that's reported in the teacher's file, is named and left

@@ -18,7 +18,7 @@ fn title_key(title: Str) -> Text {
 }
 
 fn text_key(words: [Word]) -> List<Text> {
-  words.filter_map(word => if word.origin == :written { some(word.key()) } else { none })
+  words.filter_map(word => if word.origin == :written { some(word.text_key()) } else { none })
 }
 
 // What two sentences have to share to be paired.

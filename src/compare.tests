@@ -199,3 +199,11 @@ test "a score has a warning just when it's compared, short of full and over the 
   is_due = is_compared and is_short and (hers > 8 or supplied > 8)
   expect lines.find(warning) == if is_due { some(1) } else { none }
 }
+
+test "a sentence pairs by its text, whichever edition it's from" {
+  expect compared("[S χαρά,][S ἀλλ’]", "[S ἀλλ\u{313}][S χαρὰ]").last() == "true"
+}
+
+test "a title's breathing may be typed before it, whatever others it has" {
+  expect compared("= Ἔῤῥωσθε\n[S α]", "= \u{1fce}Εῤῥωσθε\n[S β]")[1].contains("The texts differ")
+}

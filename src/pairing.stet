@@ -125,8 +125,7 @@ fn Pairs.count_agreeing(self, teacher: Analysis, student: Analysis) -> Int {
   count
 }
 
-// The two have the same word at each position, but for punctuation, case and how accents are
-// encoded.
+// The two have the same word at each position, but for what a text key leaves out.
 spec fn is_same_text(teacher: [Word], student: [Word]) -> Bool {
   has_words_of(teacher, student) and has_words_of(student, teacher)
 }
@@ -134,7 +133,9 @@ spec fn is_same_text(teacher: [Word], student: [Word]) -> Bool {
 spec fn has_words_of(words: [Word], others: [Word]) -> Bool {
   every other in others {
     other.origin == :supplied or any word in words {
-      word.origin == :written and word.number == other.number and word.key() == other.key()
+      word.origin == :written
+        and word.number == other.number
+        and word.text_key() == other.text_key()
     }
   }
 }
@@ -158,12 +159,12 @@ fn check_same_text(teacher: [Word], hers: [Size], student: [Word], theirs: [Size
   proved require lists_written(teacher, hers) and lists_written(student, theirs)
   claim succeeds
     == (hers.size == theirs.size
-      and every at, word in hers { teacher[word].key() == student[theirs[at]].key() })
+      and every at, word in hers { teacher[word].text_key() == student[theirs[at]].text_key() })
 
   for at in 0..max(hers.size, theirs.size) {
     if at < hers.size
         and at < theirs.size
-        and teacher[hers[at]].key() == student[theirs[at]].key() {
+        and teacher[hers[at]].text_key() == student[theirs[at]].text_key() {
       continue
     }
 
