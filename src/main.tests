@@ -1033,3 +1033,16 @@ test "a listed word may be elided with a breathing, and prints as typed" with sc
       == CommandResult { stdout }
   })
 }
+
+test "a decomposed breathing before a bracket is its word's, and takes no position" with scenarios {
+  decomposed = "= decomposed\n[S \u{1fbf}\u{301}[V Εστιν] θεο\u{301}ς]"
+  with_tool(() => {
+    expect run_compare("= decomposed\n[S [V Ἔστιν] θεός]", decomposed)
+      == CommandResult { stdout: "decomposed: 2 of 2 links agree\n\nTotal: 2 of 2 links agree\n" }
+    expect run_listing("links --rules rules.txt t.txt", decomposed).stdout.lines() == [
+      "decomposed",
+      "  1  \u{1fbf}\u{301}Εστιν  root",
+      "  2  θεο\u{301}ς    → 1 \u{1fbf}\u{301}Εστιν",
+    ]
+  })
+}
