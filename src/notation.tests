@@ -320,3 +320,37 @@ test "a byte order mark doesn't give a title a line of its own" {
 test "inside a sentence, it's kept like any other mark" {
   expect words_of("[S [V α] \u{feff} β\u{feff}γ]") == "1=α\u{feff} 2=β\u{feff}γ"
 }
+
+// Each sentence's words, composed, with the brackets that hold them. It's none if the file is
+// refused.
+fn reading(text: Str) -> List<(List<Text>, List<Size>)>? {
+  sentences = parse(text) catch _ { return none }
+  sentences.map(
+    sentence => (
+      sentence.words.map(word => unicode.nfc("{word.id()}={word.shown()}")),
+      sentence.holders,
+    )
+  )
+}
+
+test "a file is read alike composed and decomposed, whichever character stands wherever" {
+  place = each(
+    "[S _[V α] β]",
+    "[S [V α]_ β]",
+    "[S α _ β]",
+    "[S _α_]",
+    "[S α—_—β]",
+    "[S *α _]",
+    "_[S α]_[S β]_",
+  )
+
+  // Latin, Greek, and the punctuation and symbols.
+  for code in 0x80..0x3000 {
+    character = "{Char.of(u32(code)) else never}"
+    if unicode.nfd(character) == character { continue }
+
+    text = place.replace("_", character)
+    expect reading(unicode.nfd(text)) == reading(text)
+    expect reading(unicode.nfc(text)) == reading(text)
+  }
+}
