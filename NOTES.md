@@ -39,6 +39,8 @@
   the written word on that side. Otherwise it parts before its first opening mark, such as `«` or
   `(`: the marks before that join the written word before, and the rest join the next. At either end
   of a sentence it all joins the nearest written word.
+- A combining accent with no letter isn't a word either, and joins one in the same way. A decomposed
+  `≠` is punctuation, and doesn't begin a title.
 - The letters on each side of a dash needn't touch it, so `λέγει·—«ἔρχου»` is two words. A digit isn't
   a letter, so `16–17` is one. In `*ἐστίν—τότε` only the first is supplied, as with a space.
 - A line ends at LF, CR, CR LF, a form feed or a word processor's line break, in every file.

@@ -3,10 +3,10 @@ import scan
 import unicode
 import ./labels { Label, is_name }
 import ./typed_words {
-  Token, after_label, after_line, after_word, bare, bare_words, chars_of, letters, parted,
-  text_ends_at, tokens, tokens_of_file, written_text,
+  Token, after_label, after_line, after_word, bare, bare_words, begins_title, chars_of, letters,
+  parted, text_ends_at, tokens, tokens_of_file, written_text,
 }
-import ./words { Typed, Word, is_letter, is_punctuation }
+import ./words { Typed, Word, is_letter, is_mark }
 
 // One pair of brackets. It has a label, a tag or both.
 pub data Bracket {
@@ -60,14 +60,18 @@ pub fn parse(text: Str) -> List<Sentence> {
     if input.is_at_end() { return sentences }
 
     // Otherwise a reference that follows its sentence would head the next one.
-    if input.peek() == '='
+    if is_at_title(input)
         and not sentences.is_empty()
         and not input.text_since(last_end).chars.any(c => is_line_end(c)) {
       fail input.error("a title needs a line of its own")
     }
 
-    title = if input.eat("=") { some(read_title(edit input)) } else { none }
+    title = if is_at_title(input) { some(read_title(edit input)) } else { none }
     skip_gap(edit input)
+    if input.is_at_end() or is_at_title(input) {
+      fail input.error("expected a sentence after the title")
+    }
+
     match input.peek() {
       some('[') => {
         spec unread = tokens(ahead(input), 0)
@@ -81,7 +85,6 @@ pub fn parse(text: Str) -> List<Sentence> {
         prove bare_words(done + added) == bare_words(done) + bare_words(added)
       }
       some(']') => fail input.error("this ] has no [ to close")
-      some('=') | none => fail input.error("expected a sentence after the title")
       else => fail input.error("this stands outside any sentence's brackets")
     }
   }
@@ -157,12 +160,22 @@ fn is_control(c: Char) -> Bool { unicode.category(c) == :control and not c.is_sp
 
 fn ends_token(c: Char) -> Bool { c.is_space() or c is '[' | ']' }
 
-fn read_title(edit input: scan.Scanner) -> Text {
-  claim if succeeds { ahead(input) == after_line(ahead(old input)) }
+// A = with U+0338 on it is a decomposed ≠, which is a mark like any other.
+fn is_at_title(input: scan.Scanner) -> Bool {
+  claim result == begins_title(ahead(input))
 
+  var lookahead = input
+  lookahead.next() == '=' and lookahead.peek() != '\u{338}'
+}
+
+fn read_title(edit input: scan.Scanner) -> Text {
+  proved require begins_title(ahead(input))
+  claim if succeeds { ahead(input) == after_line(ahead(old input)[1..]) }
+
+  _ = input.next()
   var typed = ""
   while input.peek() is some(c) and not is_line_end(c) {
-    invariant after_line(ahead(input)) == after_line(ahead(old input))
+    invariant after_line(ahead(input)) == after_line(ahead(old input)[1..])
 
     if is_control(c) { fail input.error("this is a control character") }
     if c == '[' {
@@ -206,8 +219,11 @@ fn read_sentence(edit input: scan.Scanner, title: Text?) -> Sentence {
     )
 
     skip_blanks(edit input)
+    if input.is_at_end() or is_at_title(input) {
+      fail input.error_at(brackets[open].offset, "this [ is never closed")
+    }
+
     match input.peek() {
-      some('=') | none => fail input.error_at(brackets[open].offset, "this [ is never closed")
       some('[') => {
         unclosed.push(brackets.size)
         brackets.push(read_opening(edit input, open))
@@ -270,7 +286,8 @@ fn read_opening(edit input: scan.Scanner, outer: Size?) -> Bracket {
 }
 
 fn read_word(edit input: scan.Scanner) -> Typed {
-  proved require ahead(input).first() is some(c) and not ends_token(c) and c is not '#' | '='
+  proved require ahead(input).first() is some(c) and not ends_token(c) and c != '#'
+  proved require not begins_title(ahead(input))
   claim if succeeds {
     every depth: Size {
       if depth > 0 {
@@ -443,8 +460,13 @@ fn Draft.add(edit self, take word: Typed, holder: Size, leans: Leaning) {
   claim bare_words(typed_tokens(@words))
     == bare_words(typed_tokens(old @words)) + bare(token_of(old word))
 
+  // A written word stays whole, so no accent is parted from its letter.
+  claim if old word.origin == :written and letters(chars_of(old word.spelling)).size > 0 {
+    @words == old @words + [Typed { origin: :written, spelling: old @waiting + old word.spelling }]
+  }
+
   if word.origin == :written {
-    if word.spelling.char_list().all(c => is_punctuation(c)) {
+    if word.spelling.char_list().all(c => is_mark(c)) {
       return @add_punctuation(word.spelling, leans)
     }
 

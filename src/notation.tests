@@ -354,3 +354,11 @@ test "a file is read alike composed and decomposed, whichever character stands w
     expect reading(unicode.nfc(text)) == reading(text)
   }
 }
+
+test "an accent with no letter joins a word as punctuation does" {
+  expect words_of("[S [Conj ἀλλ]\u{313} [V ἦν] \u{301}]") == "1=ἀλλ\u{313} 2=ἦν\u{301}"
+}
+
+test "a decomposed ≠ doesn't begin a title" {
+  expect words_of("[S α =\u{338} β]") == "1=α=\u{338} 2=β"
+}

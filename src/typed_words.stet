@@ -1,6 +1,6 @@
 // Which words a file has, by README.md's table of the markup. Only claims use this, and it shares
-// nothing with the reader but what a letter and punctuation are.
-import ./words { Origin, is_letter, is_punctuation }
+// nothing with the reader but what a letter and a mark are.
+import ./words { Origin, is_letter, is_mark }
 
 // A word as it stands in the file, or punctuation that stands alone.
 pub spec data Token { origin: Origin, chars: List<Char> }
@@ -15,7 +15,7 @@ pub spec fn tokens(text: [Char], depth: Int) -> [Token] {
 
   c = text.first() else return []
   rest = text[1..]
-  if c is '#' | '=' { return tokens(after_line(rest), depth) }
+  if c == '#' or begins_title(text) { return tokens(after_line(rest), depth) }
   if c == '[' { return tokens(after_label(rest), depth + 1) }
   if c == ']' { return tokens(rest, depth - 1) }
   if c.is_space() or (c == '\u{feff}' and depth == 0) { return tokens(rest, depth) }
@@ -25,6 +25,9 @@ pub spec fn tokens(text: [Char], depth: Int) -> [Token] {
 
   parted(:written, spelling(text), 0, 0) + tokens(after_word(text), depth)
 }
+
+// A = with U+0338 on it is a decomposed ≠.
+pub spec fn begins_title(text: [Char]) -> Bool { text.first() == '=' and text.get(1) != '\u{338}' }
 
 // A run of dashes ends just before `at`, and the word has letters on both sides of it.
 pub spec fn parts_before(word: [Char], at: Int) -> Bool {
@@ -81,9 +84,9 @@ pub spec fn written_text(typed: [Token]) -> [Char] {
   typed.flat_map(token => if token.origin == :written { token.chars } else { [] })
 }
 
-pub spec fn letters(chars: [Char]) -> [Char] { chars.filter(c => not is_punctuation(c)) }
+pub spec fn letters(chars: [Char]) -> [Char] { chars.filter(c => not is_mark(c)) }
 
-// The words, with the written ones' punctuation left out, since that may join a neighbor.
+// The words, with the written ones' marks left out, since those may join a neighbor.
 pub spec fn bare_words(typed: [Token]) -> [Token] { typed.flat_map(token => bare(token)) }
 
 pub spec fn bare(token: Token) -> [Token] {

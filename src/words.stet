@@ -100,3 +100,12 @@ pub fn is_punctuation(c: Char) -> Bool {
 }
 
 pub fn is_letter(c: Char) -> Bool { unicode.is_letter(c) and not is_punctuation(c) }
+
+// An accent or a vowel sign, which goes on the character before it.
+pub fn is_combining(c: Char) -> Bool {
+  unicode.category(c) is :nonspacing_mark | :spacing_mark | :enclosing_mark
+}
+
+// Marks alone don't make a word. Combining ones count, since a sign such as ῎ decomposes to a
+// symbol and an accent.
+pub fn is_mark(c: Char) -> Bool { is_punctuation(c) or is_combining(c) }
