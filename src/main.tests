@@ -1046,3 +1046,59 @@ test "a decomposed breathing before a bracket is its word's, and takes no positi
     ]
   })
 }
+
+test "punctuation that touches a sentence doesn't refuse a student's file" with scenarios {
+  files: List<(Text, Text)> = [
+    ("anna.txt", "[S πάντοτε [V χαίρετε]].\n"),
+    ("ben.txt", "[S πάντοτε [V χαίρετε]].ἀμήν\n"),
+    ("cleo.txt", "«[S πάντοτε [V χαίρετε]].»  # done\n"),
+    ("dora.txt", "[S πάντοτε [V χαίρετε]]\n---\n"),
+  ]
+  stdout = """
+    anna: 100%, 2 of 2 links agree
+    ben: not read
+    cleo: 100%, 2 of 2 links agree
+    dora: not read
+
+    1 Thess 5:16: 2 of 2 right
+
+    """
+  stderr = """
+    ben.txt:1:24: this stands outside any sentence's brackets
+    dora.txt:2:1: this stands outside any sentence's brackets
+
+    """
+  hers = "= 1 Thess 5:16\n[S πάντοτε [V χαίρετε].]\n"
+  with_tool(() => {
+    expect run_class(hers, files, "anna.txt ben.txt cleo.txt dora.txt")
+      == CommandResult { exit_code: 2, stdout, stderr }
+  })
+}
+
+test "it joins that sentence's nearest written word" with scenarios {
+  hers = """
+    [S πάντοτε [V χαίρετε]].
+    [S [V λέγει]]·«[S [V ἔρχου]]»
+    [S [Adj:predicate μακάριοι] [V *εἰσίν]];
+    """
+  stdout = """
+    Sentence 1
+      1  πάντοτε   → 2 χαίρετε.
+      2  χαίρετε.  root
+
+    Sentence 2
+      1  λέγει·  root
+
+    Sentence 3
+      1  «ἔρχου»  root
+
+    Sentence 4
+      1   μακάριοι;          → s1 (supplied: εἰσίν)  predicate
+      s1  (supplied: εἰσίν)  root
+
+    """
+  with_tool(() => {
+    expect run_listing("links --rules rules.txt t.txt", hers, class_rules)
+      == CommandResult { stdout }
+  })
+}
