@@ -278,7 +278,9 @@ table Mark | typed: Str | is_opening: Bool {
   square   | `\[`       | true
 }
 
-fn spelled(marks: [Mark]) -> Text { marks.map(mark => mark.typed).join("").replace(`\`, "") }
+fn run_of(marks: [Mark]) -> Text { marks.map(mark => mark.typed).join("") }
+
+fn spelled(marks: [Mark]) -> Text { run_of(marks).replace(`\`, "") }
 
 test "a run of marks goes to the one bracket that it touches, or parts before its first opener" (
   marks: List<Mark>,
@@ -290,7 +292,7 @@ test "a run of marks goes to the one bracket that it touches, or parts before it
     else => marks.find_where(mark => mark.is_opening) else marks.size
   }
 
-  run = "{before}{marks.map(mark => mark.typed).join("")}{after}"
+  run = "{before}{run_of(marks)}{after}"
   (back, forward) = (spelled(marks[..kept]), spelled(marks[kept..]))
   expect words_of("[S [V α]{run}[N β]]") == "1=α{back} 2={forward}β"
   expect words_of("[S α [V *]{run}[V *] β]") == "1=α{back} s1=(supplied) s2=(supplied) 2={forward}β"
@@ -361,4 +363,59 @@ test "an accent with no letter joins a word as punctuation does" {
 
 test "a decomposed ≠ doesn't begin a title" {
   expect words_of("[S α =\u{338} β]") == "1=α=\u{338} 2=β"
+}
+
+// What stands between the marks after one sentence and those before the next.
+table Gap  | typed: Str       | is_touching: Bool {
+  nothing  | ""               | true
+  joined   | "\u{feff}"       | true
+  space    | " "              | false
+  line_end | "\n\u{feff}"     | false
+  comment  | " # note.\n"     | false
+  title    | "\n= «Title».\n" | false
+}
+
+test "marks that touch a sentence are read as if they stood just inside its brackets" (
+  first: List<Mark>,
+  closing: List<Mark>,
+  opening: List<Mark>,
+  last: List<Mark>,
+) {
+  (gap, body) = (each(Gap.all), each("α", "*ἦν [V α] β *", "( α β «"))
+  between = closing + opening
+  kept = if gap.is_touching {
+    between.find_where(mark => mark.is_opening) else between.size
+  } else {
+    closing.size
+  }
+
+  outside =
+    "{run_of(first)}[S {body}]{run_of(closing)}{gap.typed}{run_of(opening)}[S {body}]{run_of(last)}"
+  inside = "[S {run_of(first)} {body} {run_of(between[..kept])}]{gap.typed}"
+    + "[S {run_of(between[kept..])} {body} {run_of(last)}]"
+  expect contents(outside) == contents(inside) and reading(outside) == reading(inside)
+}
+
+test "words outside a sentence are refused, and so are marks that touch none" (marks: List<Mark>) {
+  run = run_of(marks + [Mark.dot])
+  stray = each(
+    " {run} ",
+    "\n{run}\n= T\n",
+    "{run} {run} {run}",
+    "{run}α",
+    "α{run} ",
+    " {run}7",
+    "{run}*",
+    " *{run}",
+    "{run}\u{1b}",
+  )
+  expect mistake_in("[S α]{stray}[S β]").ends_with("this stands outside any sentence's brackets")
+}
+
+test "marks after a sentence don't let a title share its line, or a comment touch them" {
+  expect mistake_in("[S α].{each("", " ")}= T\n[S β]").ends_with("a title needs a line of its own")
+  expect mistake_in("[S α].# note").starts_with("1:7: a # needs a space before it")
+  expect mistake_in("[S α]# note") == "no mistake"
+  expect mistake_in("[S α].]") == "1:7: this ] has no [ to close"
+  expect mistake_in("«[S *]»") == "1:2: this sentence has no written word"
 }
