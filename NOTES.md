@@ -12,6 +12,7 @@
 
 ## Rules that must always hold
 1. Every word that I wrote appears exactly once, spelled as I wrote it and at its original position.
+   So does every mark of my text, and punctuation moves no word's position, in a sentence or outside it.
 2. A sentence's links form one tree: one word depends on nothing, and all the others lead up to it.
 3. An implied word is always marked as supplied, and never takes a written word's position.
 4. My rules choose each leading word. Where they can't, the phrase is reported and nothing is guessed.
@@ -41,6 +42,9 @@
   of a sentence it all joins the nearest written word.
 - A combining accent with no letter isn't a word either, and joins one in the same way. A decomposed
   `≠` is punctuation, and doesn't begin a title.
+- Outside a sentence, a bare `*` is never punctuation and a bare `=` always begins a title. A comment
+  needs a space after a mark there too, so `].# note` is refused. A byte order mark is ignored, even in
+  a run of marks.
 - The letters on each side of a dash needn't touch it, so `λέγει·—«ἔρχου»` is two words. A digit isn't
   a letter, so `16–17` is one. In `*ἐστίν—τότε` only the first is supplied, as with a space.
 - A line ends at LF, CR, CR LF, a form feed or a word processor's line break, in every file.

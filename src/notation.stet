@@ -34,6 +34,11 @@ pub spec fn are_nested(brackets: [Bracket]) -> Bool {
   }
 }
 
+const outside_any_sentence = "this stands outside any sentence's brackets"
+
+const comment_needs_space =
+  "a # needs a space before it to begin a comment. For a written one, type \\#"
+
 // Fails with a scan.ParseError at the first mistake.
 pub fn parse(text: Str) -> List<Sentence> {
   // No letter or mark of the written text is lost, doubled or moved.
@@ -47,17 +52,23 @@ pub fn parse(text: Str) -> List<Sentence> {
   }
 
   var input = scan.new(text), sentences = List<Sentence>()
+  var opening = ""  // the marks that have been read and belong to the next sentence
   loop {
+    invariant letters(chars_of(opening)).size == 0
+    invariant opening.is_empty() or ahead(input).first() == '['
     invariant accounts_for(
       all_words(sentences),
-      [],
+      chars_of(opening),
       tokens(ahead(input), 0),
       tokens_of_file(chars_of(text)),
     )
 
     last_end = input.offset()
     skip_gap(edit input)
-    if input.is_at_end() { return sentences }
+    if input.is_at_end() {
+      prove chars_of(opening).size == 0 and tokens(ahead(input), 0).size == 0
+      return sentences
+    }
 
     // Otherwise a reference that follows its sentence would head the next one.
     if is_at_title(input)
@@ -72,21 +83,21 @@ pub fn parse(text: Str) -> List<Sentence> {
       fail input.error("expected a sentence after the title")
     }
 
-    match input.peek() {
-      some('[') => {
-        spec unread = tokens(ahead(input), 0)
-        spec done = all_words(sentences)
-        prove accounts_for(done, [], unread, tokens_of_file(chars_of(text)))
-        sentence = read_sentence(edit input, title)
-        spec added = tokens_of(sentence)
-        sentences.push(sentence)
-        prove all_words(sentences) == done + added
-        prove written_text(done + added) == written_text(done) + written_text(added)
-        prove bare_words(done + added) == bare_words(done) + bare_words(added)
-      }
-      some(']') => fail input.error("this ] has no [ to close")
-      else => fail input.error("this stands outside any sentence's brackets")
-    }
+    if input.peek() == ']' { fail input.error("this ] has no [ to close") }
+
+    start = input.offset()
+    opening += read_outer_marks(edit input)
+    if input.peek() != '[' { fail input.error_at(start, outside_any_sentence) }
+
+    spec unread = tokens(ahead(input), 0)
+    spec done = all_words(sentences)
+    prove accounts_for(done, chars_of(opening), unread, tokens_of_file(chars_of(text)))
+    sentence = read_sentence(edit input, title, edit opening)
+    spec added = tokens_of(sentence)
+    sentences.push(sentence)
+    prove all_words(sentences) == done + added
+    prove written_text(done + added) == written_text(done) + written_text(added)
+    prove bare_words(done + added) == bare_words(done) + bare_words(added)
   }
 }
 
@@ -115,9 +126,11 @@ spec fn accounts_for(done: [Token], waiting: [Char], unread: [Token], whole: [To
 fn skip_gap(edit input: scan.Scanner) {
   claim tokens(ahead(input), 0) == tokens(ahead(old input), 0)
   claim if ahead(input).first() is some(c) { not c.is_space() and c != '#' }
+  claim if ahead(old input).first() == '[' { ahead(input) == ahead(old input) }
 
   loop {
     invariant tokens(ahead(input), 0) == tokens(ahead(old input), 0)
+    invariant if ahead(old input).first() == '[' { ahead(input) == ahead(old input) }
 
     skip_blanks(edit input)
     if input.peek() != '\u{feff}' { return }
@@ -133,11 +146,14 @@ fn skip_blanks(edit input: scan.Scanner) {
   }
 
   claim if ahead(input).first() is some(c) { not c.is_space() and c != '#' }
+  claim if ahead(old input).first() == '[' { ahead(input) == ahead(old input) }
 
   while input.peek() is some(c) and (c.is_space() or c == '#') {
     invariant every depth: Size {
       tokens(ahead(input), depth) == tokens(ahead(old input), depth)
     }
+
+    invariant if ahead(old input).first() == '[' { ahead(input) == ahead(old input) }
 
     _ = input.next()
     if c == '#' { skip_comment(edit input) }
@@ -198,13 +214,50 @@ fn read_title(edit input: scan.Scanner) -> Text {
   title.join(" ")
 }
 
-fn read_sentence(edit input: scan.Scanner, title: Text?) -> Sentence {
-  proved require ahead(input).first() == '['
+// Reads the run of marks that stands here, outside any sentence. It may be empty.
+fn read_outer_marks(edit input: scan.Scanner) -> Text {
   claim if succeeds {
-    accounts_for(tokens_of(result), [], tokens(ahead(input), 0), tokens(ahead(old input), 0))
+    letters(chars_of(result)).size == 0
+      and accounts_for([], chars_of(result), tokens(ahead(input), 0), tokens(ahead(old input), 0))
   }
 
-  var brackets: List<Bracket> = [read_opening(edit input, none)], draft = Draft {}
+  start = input.offset()
+  var marks = ""
+  while input.peek() is some(c) and not ends_token(c) and c != '#' and not is_at_title(input) {
+    invariant letters(chars_of(marks)).size == 0
+    invariant accounts_for(
+      [],
+      chars_of(marks),
+      tokens(ahead(input), 0),
+      tokens(ahead(old input), 0),
+    )
+
+    _ = input.next()
+    if c == '\u{feff}' { continue }
+
+    mark = if c == '\\' { read_escaped(edit input) } else { c }
+    if c == '*' or not is_mark(mark) { fail input.error_at(start, outside_any_sentence) }
+    marks.push_char(mark)
+  }
+
+  marks
+}
+
+// Reads a sentence and the marks that touch its end. `opening` has the marks that came before it,
+// and is left with those that belong to the next one.
+fn read_sentence(edit input: scan.Scanner, title: Text?, edit opening: Text) -> Sentence {
+  proved require ahead(input).first() == '[' and letters(chars_of(opening)).size == 0
+  claim if succeeds {
+    letters(chars_of(opening)).size == 0 and (opening.is_empty() or ahead(input).first() == '[')
+  }
+
+  spec whole =
+    [Token { origin: :written, chars: chars_of(old opening) }] + tokens(ahead(old input), 0)
+  claim if succeeds {
+    accounts_for(tokens_of(result), chars_of(opening), tokens(ahead(input), 0), whole)
+  }
+
+  var brackets: List<Bracket> = [read_opening(edit input, none)], draft = Draft { waiting: opening }
   var unclosed: List<Size> = [0]
   while unclosed.last() is some(open) {
     invariant draft.is_sound() and are_nested(brackets)
@@ -215,7 +268,7 @@ fn read_sentence(edit input: scan.Scanner, title: Text?) -> Sentence {
       typed_tokens(draft.words),
       chars_of(draft.waiting),
       tokens(ahead(input), unclosed.size),
-      tokens(ahead(old input), 0),
+      whole,
     )
 
     skip_blanks(edit input)
@@ -250,7 +303,12 @@ fn read_sentence(edit input: scan.Scanner, title: Text?) -> Sentence {
 
   last = draft.last_written
     else fail input.error_at(brackets[0].offset, "this sentence has no written word")
-  attach(edit draft.words, last, draft.waiting)
+  marks = read_outer_marks(edit input)
+  if not marks.is_empty() and input.peek() == '#' { fail input.error(comment_needs_space) }
+
+  (closing, rest) = part_marks(marks, leaning(true, input.peek() == '['))
+  attach(edit draft.words, last, draft.waiting + closing)
+  opening = rest
   Sentence { title, words: words.number(draft.words), holders: draft.holders, brackets }
 }
 
@@ -310,11 +368,7 @@ fn read_word(edit input: scan.Scanner) -> Typed {
     }
 
     // Otherwise the words of a comment, as in `ἦν,# my note`, would pass for written ones.
-    if c == '#' {
-      fail input.error(
-        "a # needs a space before it to begin a comment. For a written one, type \\#"
-      )
-    }
+    if c == '#' { fail input.error(comment_needs_space) }
 
     if is_control(c) { fail input.error("this is a control character") }
     _ = input.next()
@@ -382,6 +436,7 @@ table leaning(follows_bracket: Bool, precedes_bracket: Bool) -> Leaning {
 // Parts a run of marks before the first one that opens something.
 fn part_marks(marks: Str, leans: Leaning) -> (Text, Text) {
   claim chars_of(result.0) + chars_of(result.1) == chars_of(marks)
+  claim if leans == :back { result.1.is_empty() }
 
   var closing = "", opening = ""
   for c in marks.char_list() {

@@ -19,12 +19,21 @@ pub spec fn tokens(text: [Char], depth: Int) -> [Token] {
   if c == '[' { return tokens(after_label(rest), depth + 1) }
   if c == ']' { return tokens(rest, depth - 1) }
   if c.is_space() or (c == '\u{feff}' and depth == 0) { return tokens(rest, depth) }
+
+  // Outside a sentence there are only marks, so each character stands alone.
+  if depth == 0 and c == '\\' and rest.size > 0 {
+    return [alone(rest[0])] + tokens(rest[1..], depth)
+  }
+
+  if depth == 0 { return [alone(c)] + tokens(rest, depth) }
   if c == '*' {
     return parted(:supplied, spelling(rest), 0, 0) + tokens(after_word(rest), depth)
   }
 
   parted(:written, spelling(text), 0, 0) + tokens(after_word(text), depth)
 }
+
+spec fn alone(c: Char) -> Token { Token { origin: :written, chars: [c] } }
 
 // A = with U+0338 on it is a decomposed ≠.
 pub spec fn begins_title(text: [Char]) -> Bool { text.first() == '=' and text.get(1) != '\u{338}' }
