@@ -25,6 +25,14 @@ pub type Sentence {
   claim 0 < @words.size == @holders.size and every holder in @holders { holder < @brackets.size }
   claim words.are_numbered(@words)
   claim are_nested(@brackets)
+  // Marks never take a position, wherever they're typed and however they're encoded.
+  claim every word in @words { word.origin == :supplied or has_letters(word.spelling) }
+
+spec fn has_letters(spelling: Str) -> Bool { letters(chars_of(spelling)).size > 0 }
+
+spec fn are_words(typed: [Typed]) -> Bool {
+  every word in typed { word.origin == :supplied or has_letters(word.spelling) }
+}
 
 // The first bracket holds the whole sentence, and each other one stands in an earlier one.
 pub spec fn are_nested(brackets: [Bracket]) -> Bool {
@@ -476,6 +484,7 @@ spec fn is_last_written(typed: [Typed], last: Int) -> Bool {
 
 spec fn Draft.is_sound(self) -> Bool {
   letters(chars_of(@waiting)).size == 0
+    and are_words(@words)
     and if @last_written is some(last) { is_last_written(@words, last) } else { true }
 }
 
@@ -516,7 +525,7 @@ fn Draft.add(edit self, take word: Typed, holder: Size, leans: Leaning) {
     == bare_words(typed_tokens(old @words)) + bare(token_of(old word))
 
   // A written word stays whole, so no accent is parted from its letter.
-  claim if old word.origin == :written and letters(chars_of(old word.spelling)).size > 0 {
+  claim if old word.origin == :written and has_letters(old word.spelling) {
     @words == old @words + [Typed { origin: :written, spelling: old @waiting + old word.spelling }]
   }
 
@@ -553,6 +562,7 @@ fn Draft.add_punctuation(edit self, marks: Str, leans: Leaning) {
 fn attach(edit typed: List<Typed>, last: Size, marks: Str) {
   proved require is_last_written(typed, last) and letters(chars_of(marks)).size == 0
   claim typed.size == old typed.size and is_last_written(typed, last)
+  claim if are_words(old typed) { are_words(typed) }
   claim written_text(typed_tokens(typed)) == written_text(typed_tokens(old typed)) + chars_of(marks)
   claim bare_words(typed_tokens(typed)) == bare_words(typed_tokens(old typed))
 
