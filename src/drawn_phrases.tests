@@ -1,7 +1,8 @@
 // Draws phrases with coordination, roles, listed words and any amount of interruption, writes them
-// as brackets, and works out their links from README.md alone.
+// as brackets, and works out their links and outlines from README.md alone.
 import ./grading
 import ./links
+import ./outline
 import ./phrases
 import ./samples { analyzed }
 
@@ -306,4 +307,57 @@ test "a grade shows just the words whose head, coordination or role differs" (
   expect score == expected
   expect differences.lines().filter_map(line => line.words().first()?.to_int()).map(id => some(id))
     == shown
+}
+
+// It's a clause or a coordination with one, or is led by either.
+fn Model.has_clause(self, item: Int) -> Bool {
+  @items[item].kind == "S"
+    or @in_part(item, "conjunct").any(conjunct => @has_clause(conjunct))
+    or (item >= @spellings.size and @has_clause(@lead(item) else panic("it's decided")))
+}
+
+fn Model.is_outlined_as_clause(self, word: Int) -> Bool {
+  top = @top(word)
+  @has_clause(top)
+    or (@part(top) == "conjunct"
+      and @items[top].outer is some(phrase)
+      and @in_part(phrase, "conjunct").any(conjunct => @has_clause(conjunct)))
+}
+
+// The leading word of the clause or phrase whose line a word is on.
+fn Model.block(self, word: Int, detail: outline.Detail) -> Int {
+  head = @head(word) else return word
+  has_own_line =
+    @is_outlined_as_clause(word) or (detail == :phrases and @is_outlined_as_clause(head))
+  if has_own_line { word } else { @block(head, detail) }
+}
+
+// Returns each line as a ω for each of its words, with its ellipses.
+fn Model.outline(self, detail: outline.Detail) -> List<Text> {
+  blocks = indexes(@spellings.size).map(word => @block(word, detail))
+  var lines = List<Text>()
+  for word, block in blocks {
+    if blocks.get(word - 1) != block {
+      lines.push(if blocks[..word].has(block) { "…" } else { "" })
+    }
+
+    is_interrupted = blocks.get(word + 1) != block and blocks[word + 1..].has(block)
+    lines[lines.size - 1] += if is_interrupted { "ω…" } else { "ω" }
+  }
+
+  lines
+}
+
+test "an outline breaks its lines and has ellipses just where its clauses do" (
+  drawing: Drawing,
+  style: Style,
+) {
+  // Half of the time the whole sentence is a coordination, so that many have mixed conjuncts.
+  model = model_of(Drawing { ..drawing, root: each(drawing.root, PhraseKind.coordination) }, style)
+  if model.undecided() > 0 { return }
+
+  detail = each(outline.Detail.all)
+  printed = outline.text(analyzed(model.brackets(true), model.rules()), detail).replace("Δὲ", "ω")
+  expect printed.lines().map(line => line.char_list().filter(c => c is 'ω' | '…'))
+    == model.outline(detail).map(line => line.char_list())
 }
