@@ -57,6 +57,8 @@
 - `first` and `last` go by where each member begins.
 - A word outside a coordination that modifies all of it depends on the coordination's leading word,
   so its link doesn't say whether it's shared.
+- In an outline, a coordination with a clause among its conjuncts counts as a clause itself, whichever
+  member leads it. So in `[Coord [Coord [V …] [S …]] [V …]]` all three have their own lines.
 - An entry of `postpositives` is read as a word in a sentence is, and has to be one written word. So
   `δέ—γάρ`, `*δέ`, `[δέ]`, a mark alone and the empty entry after a last comma are refused. A comma
   always ends an entry, and an entry may be repeated.

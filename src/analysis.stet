@@ -15,6 +15,7 @@ pub data Function {
   label: Label,  // of the largest phrase that the word leads, whose role may be a member's
   part: Part,    // that phrase's, in the one around it
   leads_clause: Bool = false,
+  is_among_clauses: Bool,  // that phrase is a conjunct in a coordination of clauses
 }
 
 pub fn Function.is_conjunct(self) -> Bool { @part == :conjunct }
@@ -145,9 +146,13 @@ fn find_functions(
   claim are_functions(nodes, standings, rules, linked, result)
 
   roles = find_roles(nodes, rules, linked)
+  joins_clauses = find_clause_coordinations(nodes, standings, rules, linked)
   var functions = linked.tops.map(top => Function {
     label: Label { kind: nodes[top].label.kind, role: roles[top] },
     part: standings[top].part,
+    is_among_clauses: standings[top].part == :conjunct
+      and nodes[top].parent is some(phrase)
+      and joins_clauses[phrase],
   })
 
   for at in functions.size..nodes.size {
@@ -161,6 +166,26 @@ fn find_functions(
   }
 
   functions
+}
+
+// Says of each node whether it's a coordination of clauses. It is if any of its conjuncts is a
+// clause or another such coordination, or is led by one.
+fn find_clause_coordinations(
+  nodes: [Node],
+  standings: [Standing],
+  rules: Rules,
+  linked: Tree,
+) -> List<Bool> {
+  var joins_clauses = List.filled(nodes.size, false), is_clause = List.filled(nodes.size, false)
+  for at in linked.heads.size..nodes.size {
+    node = nodes[at]
+    joins_clauses[at] =
+      node.members.any(member => standings[member].part == :conjunct and is_clause[member])
+    is_clause[at] =
+      rules.is_clause(node.label.kind) or joins_clauses[at] or is_clause[linked.leads[at]]
+  }
+
+  joins_clauses
 }
 
 // Returns each node's role. The leaders are chosen by now, so the rules never see one that's taken

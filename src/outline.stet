@@ -78,10 +78,9 @@ fn frame(spelled: Str, depth: Size, resumes: Bool, is_interrupted: Bool) -> Text
 fn find_places(found: Analysis, detail: Detail) -> List<Place> {
   claim result.size == found.words.size
 
-  order = found.tree.heads_first()
-  is_clause = find_clauses(found, order)
+  is_clause = find_clauses(found)
   var places = List.filled(found.words.size, Place { block: found.tree.root, depth: 0 })
-  for word in order {
+  for word in found.tree.heads_first() {
     head = found.tree.heads[word] else continue
     above = places[head]
     if is_clause[word] or (detail == :phrases and is_clause[head]) {
@@ -98,13 +97,15 @@ fn find_places(found: Analysis, detail: Detail) -> List<Place> {
   places
 }
 
-// Whatever leads a coordination of clauses counts as a clause too, even a conjunction, so that the
-// conjuncts line up with it.
-fn find_clauses(found: Analysis, heads_first: [Size]) -> List<Bool> {
+// In a coordination of clauses every conjunct counts as a clause. So does whatever leads it, even a
+// conjunction, so that the conjuncts line up with it.
+fn find_clauses(found: Analysis) -> List<Bool> {
   var is_clause = found.functions.map(function => function.leads_clause)
-  for word in reverse heads_first {
-    head = found.tree.heads[word] else continue
-    if is_clause[word] and found.functions[word].is_conjunct() { is_clause[head] = true }
+  for word, function in found.functions {
+    if function.is_among_clauses and found.tree.heads[word] is some(head) {
+      is_clause[word] = true
+      is_clause[head] = true
+    }
   }
 
   is_clause

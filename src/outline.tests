@@ -57,3 +57,15 @@ test "a phrase's line has its leading member's role" {
   expect text(analyzed("[S [V ἦν] [NP ὁ [N:subject λόγος]]]"), :phrases).lines()[1]
     == "  2-3  subject → 1      ὁ λόγος"
 }
+
+test "a conjunct beside a clause is outlined just as if it had a clause's bracket" {
+  sentence = each(
+    "[Coord [S α] καὶ _]",
+    "[S [V οἶδα] [Coord [NP οἱ [S α]] καὶ _]]",
+    "[Coord [Coord [V α] καὶ [S β]] καὶ _]",
+  )
+  conjunct = each("[V γ]", "[VP [V γ] [NP δ ε]]", "[Coord [V γ] καὶ [V δ]]")
+  detail = each(Detail.all)
+  expect text(analyzed(sentence.replace("_", conjunct)), detail)
+    == text(analyzed(sentence.replace("_", "[S {conjunct}]")), detail)
+}
