@@ -1,4 +1,5 @@
 // These tests run the real main on a simulated machine.
+import unicode
 import server/scenarios { CommandResult, run_command, write_file }
 import ./samples { sample_rules }
 
@@ -1131,5 +1132,34 @@ test "a finished clause isn't interrupted by a conjunct that has no clause's bra
   with_tool(() => {
     expect run_listing("outline --rules rules.txt t.txt", hers, class_rules)
       == CommandResult { stdout }
+  })
+}
+
+test "a label may have combining marks, and is the same decomposed" with scenarios {
+  rules_text = "{class_rules}\nclause Sätzchen led by :Prädikat"
+  hers = """
+    = German
+    [Sätzchen [N:Prädikat λόγος] [V ἦν]]
+    = Hindi
+    [S [N:कर्ता λόγος] [V ἦν]]
+    = Thai
+    [S [N:ผู้กระทำ λόγος] [V ἦν]]
+    = a role
+    [S [N:Prädikat θεὸς] [V ἦν]]
+    """
+  stdout = """
+    German: 2 of 2 links agree
+
+    Hindi: 2 of 2 links agree
+
+    Thai: 2 of 2 links agree
+
+    a role: 2 of 2 links agree
+
+    Total: 8 of 8 links agree
+
+    """
+  with_tool(() => {
+    expect run_compare(hers, unicode.nfd(hers), rules_text) == CommandResult { stdout }
   })
 }
