@@ -1,5 +1,5 @@
-// Draws words, and types them as different editions and keyboards would. Which are the same word is
-// known from how they were drawn, and not from their keys.
+// Draws words and labels, and types them as different editions and keyboards would. Which are the
+// same is known from how they were drawn, and not from their keys.
 import unicode
 import ./compare
 import ./document
@@ -47,6 +47,14 @@ table Elision | typed: Str | is_breathing: Bool {
 
 type Saved = as_typed | composed | decomposed
 
+fn Saved.of(self, text: Str) -> Text {
+  match self {
+    :as_typed => text
+    :composed => unicode.nfc(text)
+    :decomposed => unicode.nfd(text)
+  }
+}
+
 data Typing { is_apart: Bool, has_grave: Bool, elision: Elision, is_quoted: Bool, saved: Saved }
 data Spelling { start: Start, ending: Ending, typing: Typing }
 
@@ -59,11 +67,7 @@ fn Spelling.text(self) -> Text {
   }
 
   if @typing.is_quoted { text = "«{text}»·" }
-  match @typing.saved {
-    :as_typed => text
-    :composed => unicode.nfc(text)
-    :decomposed => unicode.nfd(text)
-  }
+  @typing.saved.of(text)
 }
 
 // An apostrophe is punctuation, but a word with no consonant keeps a breathing at its end.
@@ -86,4 +90,54 @@ test "two spellings match just when they're one word, in a copy and in the postp
     expect compare.compare(teacher, document.read("s", text, head_rules)).is_same == is_same
     expect listing.lists(notation.parse(text)[0].words[0]) == is_same
   }
+}
+
+table Letter | typed: Str {
+  plain      | "a"
+  umlaut     | "ä"
+  capital    | "Ä"
+  two_marks  | "e\u{302}\u{323}"  // not in Unicode's order
+  angstrom   | "\u{212b}"
+  hindi      | "र्ता"
+  nukta      | "\u{958}"
+  thai       | "ผู้"
+  korean     | "한"
+  digit      | "2"
+}
+
+type Name = List<Letter> where 1 <= it.size <= 3
+
+fn typed(name: Name, saved: Saved) -> Text { saved.of(name.map(letter => letter.typed).join("")) }
+
+test "a name is the same kind, role or tag however each use of it is encoded" (
+  name: Name,
+  other: Name,
+  saved: [Saved; 5],
+) {
+  [a, b, c, d, e] = saved.map(form => typed(name, form)) else never
+  head_rules = rules.parse(
+    "clause S{a} led by V{b}:{c}\ncoordination C{d} joined by J{e}, :j{a} led by first conjunct"
+  )
+  hers = "[C{a} [S{b}@{c} α] [J{d} καὶ] [@{e} [V{e}:{d} β]] [X:j{b} καὶ] [N:{a} γ]]"
+  teacher = document.read("t", hers, head_rules)
+  expect teacher.reports.is_empty()
+  expect teacher.entries[0].analysis?.functions.map(function => function.part)
+    == [:member, :conjunction, :member, :conjunction, :conjunct]
+
+  // Any other name is another role, even if only its case or a mark differs.
+  for role in [name, other] {
+    theirs = saved[1].of(hers.replace("[N:{a} ", "[N:{typed(role, saved[2])} "))
+    expect compare.compare(teacher, document.read("s", theirs, head_rules)).is_same
+      == (role == name)
+  }
+}
+
+test "a name with a Greek letter, or a mark that's on no letter, is still refused" (
+  name: Name,
+  saved: Saved,
+) {
+  good = typed(name, saved)
+  bad = saved.of(each("{good}ά", "ὁ{good}", "{good}\u{2126}", "\u{301}{good}", "{good}-\u{301}"))
+  expect notation.parse(each("[_ α]", "[N:_ α]", "[N@_ α]").replace("_", bad)) fails _
+  expect rules.parse(each("phrase _ led by N", "phrase N led by :_").replace("_", bad)) fails _
 }
