@@ -32,6 +32,8 @@
 12. A word's `missed` is the number of students named for it, each once.
 13. Listing a word as a postpositive changes no unlisted word's link, and no word's role.
 14. With no `postpositives` line, every answer is what the other rules give alone.
+15. Whether Greek text and labels are saved composed or decomposed changes no position, link or score,
+    and gets no file refused.
 
 ## Other rules that a user would notice
 - The program never supplies a word by itself. I write an implied verb by hand, and a clause without
@@ -50,6 +52,7 @@
 - A line ends at LF, CR, CR LF, a form feed or a word processor's line break, in every file.
 - Unbalanced brackets, a bad label, a control character, a `*` or `#` inside a word, or a sentence
   with no written word refuse the whole file.
+- A combining mark in a kind, role or tag has to stand on a letter. Such names are printed composed (NFC).
 - A bad tag or an empty bracket is reported like a phrase, for its sentence alone.
 - A tag that's used only once is reported, since it's likely a typing mistake.
 - A word's role is that of the largest phrase that it leads, whether it's typed there or taken from a

@@ -1,5 +1,7 @@
-// The names that brackets and rules share.
+// The names that brackets and rules share. Both are composed (NFC) as they're read, so that a name
+// is the same however it's encoded.
 import unicode
+import ./words { is_combining }
 
 // A word that has no bracket of its own counts as this kind.
 pub const word_kind: Text = "word"
@@ -14,11 +16,16 @@ pub fn Label.text(self) -> Text {
 // Says whether `text` can be a kind, a role or a tag. Greek letters are ruled out so that a
 // forgotten label, as in `[ὁ λόγος]`, can't swallow the first word.
 pub fn is_name(text: Str) -> Bool {
-  not text.is_empty() and text.char_list().all(c => is_name_char(c))
-}
+  var follows_letter = false
+  for c in text.chars {
+    if unicode.script(c) == :greek { return false }
+    if follows_letter and is_combining(c) { continue }
 
-fn is_name_char(c: Char) -> Bool {
-  c is '0'..='9' | '-' | '_' | '\'' or (unicode.is_letter(c) and unicode.script(c) != :greek)
+    follows_letter = unicode.is_letter(c)
+    if not follows_letter and c is not '0'..='9' | '-' | '_' | '\'' { return false }
+  }
+
+  not text.is_empty()
 }
 
 expect is_name("NP") and is_name("Präd-2") and is_name("V'")

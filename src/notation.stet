@@ -336,7 +336,8 @@ fn read_opening(edit input: scan.Scanner, outer: Size?) -> Bracket {
     _ = input.next()
   }
 
-  (named, tag) = input.text_since(offset + 1).cut('@')
+  composed = unicode.nfc(input.text_since(offset + 1))
+  (named, tag) = composed.cut('@')
   (kind, role) = named.cut(':')
   is_tag_alone = named.is_empty() and tag is not none
   has_good_label = is_name(kind) and (role is none or role is some(name) and is_name(name))

@@ -38,7 +38,8 @@ pub fn parse(text: Str) -> Rules {
   var by_kind = Map<Text, Rule>(), postpositives = Set<Text>()
   for at, whole_line in text.lines() {
     line = at + 1
-    parts = unicode.words(whole_line.cut('#').0)
+    composed = unicode.nfc(whole_line.cut('#').0)
+    parts = unicode.words(composed)
     if parts.is_empty() { continue }
 
     if parts[0] == "postpositives" {
