@@ -1163,3 +1163,37 @@ test "a label may have combining marks, and is the same decomposed" with scenari
     expect run_compare(hers, unicode.nfd(hers), rules_text) == CommandResult { stdout }
   })
 }
+
+test "a role that's marked wrong past eight supplied words has the warning" with scenarios {
+  (eight, nine) = (genealogy(8, true), genealogy(9, true))
+  both = "= Eight\n{eight}\n= Nine\n{nine}"
+  stdout = """
+    Eight: 27 of 27 links agree, 1 of them with another role
+         word  teacher              student
+      2  υἱός  → 1 ὢν as predicate  → 1 ὢν as subject
+
+    Nine: 30 of 30 links agree, 1 of them with another role
+      More than eight words are supplied, so this score may be too low.
+         word  teacher              student
+      2  υἱός  → 1 ὢν as predicate  → 1 ὢν as subject
+
+    Total: 57 of 57 links agree, 2 of them with another role
+
+    """
+  expect_marked_down(
+    both.replace("[NP [N υἱός]", "[NP:predicate [N υἱός]"),
+    both.replace("[NP [N υἱός]", "[NP:subject [N υἱός]"),
+    stdout,
+  )
+}
+
+test "so a right answer whose role is misjudged has it, in a class too" with scenarios {
+  hers = "[S [V α] * * * * * [NP [N *β] [Det:article *γ]] [NP [N *δ] *ε]]"
+  theirs = "[S [V α] * * * * * [NP:subject [N *β] [Det:article *γ]] [NP [N *δ] [Det:attribute *ε]]]"
+  score = "10 of 10 links agree, 1 of them with another role\n"
+    + "  More than eight words are supplied, so this score may be too low.\n"
+  with_tool(() => {
+    expect run_compare(hers, theirs).stdout.starts_with("Sentence 1: {score}")
+    expect run_class(hers, [("anna", theirs)], "anna").stdout.starts_with("anna: 100%, {score}")
+  })
+}
