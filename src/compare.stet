@@ -46,7 +46,19 @@ pub fn mark(teacher: Document, student: Document) -> Marks {
   Marks { outcomes, extras, total }
 }
 
+spec fn is_past_eight(found: Analysis) -> Bool {
+  found.words.count(word => word.origin == :supplied) > 8
+}
+
 fn grade_answer(key: Analysis, answer: Entry?) -> Outcome {
+  // Past eight supplied words, no mistake is shown without the warning. No other answer has it.
+  claim if result is :graded(grade, may_be_low) {
+    answer is some(entry)
+      and entry.analysis is some(attempt)
+      and may_be_low
+        == (not grade.differences.is_empty() and (is_past_eight(key) or is_past_eight(attempt)))
+  }
+
   entry = answer else return :missing
   attempt = entry.analysis else return :not_analyzed
   grade = grading.grade(key, attempt) catch other_text { return :miscopied(other_text) }
