@@ -21,7 +21,8 @@
    that depends on something else is always shown.
 7. How a supplied word is spelled never changes how many links agree. Nor does where it's typed,
    so long as its links stay the same and neither of us supplies more than eight words in the
-   sentence. Past that limit, a score that isn't full says that it may be too low.
+   sentence. Past that limit, no link or role is marked wrong without a warning that the score may
+   be too low.
 8. If my file and the student's each have a text once, those two sentences are paired, whatever else
    is skipped, added, moved or retitled.
 9. No sentence pairs twice, and each one in either file is paired or named.
@@ -67,7 +68,8 @@
   always ends an entry, and an entry may be repeated.
 - A listed word that leads a phrase takes the phrase's other words with it, since their links stay.
 - Only a phrase with a `clause` rule is a clause to a listed word. A coordination of clauses isn't one.
-- A sentence that's miscopied, missing or reported earns none of its links.
+- A sentence that's miscopied, missing or reported earns none of its links. It has no warning about
+  eight supplied words, since nothing in it is estimated.
 - A breathing that's typed before a word is its first letter's, unless the word begins with a consonant
   other than ρ, or already has a breathing on that letter or its diphthong.
 - A breathing ends a word even if punctuation follows it, or its letter has an iota subscript, but not

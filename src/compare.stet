@@ -62,8 +62,7 @@ fn grade_answer(key: Analysis, answer: Entry?) -> Outcome {
   entry = answer else return :missing
   attempt = entry.analysis else return :not_analyzed
   grade = grading.grade(key, attempt) catch other_text { return :miscopied(other_text) }
-  may_be_low =
-    grade.score.agreed != grade.score.links and not pairing.is_searched_in_full(key, attempt)
+  may_be_low = not grade.score.is_perfect() and not pairing.is_searched_in_full(key, attempt)
   :graded(grade, may_be_low)
 }
 

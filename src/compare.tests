@@ -195,7 +195,7 @@ test "a score has a warning just when it's compared, short of full and over the 
   )
   supplied = if answer == :extra_word { theirs + 1 } else { theirs }
   is_compared = answer is not :miscopied | :reported | :missing
-  is_short = hers != supplied or answer == :other_link
+  is_short = hers != supplied or answer is :other_link | :other_role
   is_due = is_compared and is_short and (hers > 8 or supplied > 8)
   expect lines.find(warning) == if is_due { some(1) } else { none }
 }
