@@ -4,11 +4,6 @@
 - Should a grave match an acute, and a last breathing an apostrophe, in titles and supplied words too?
   For now they don't, since neither is a sentence's text. So a misplaced `*ἐστὶν` for my `*ἐστίν` is
   two mistakes.
-- Should a supplied `*δέ` count as a listed postpositive? For now it doesn't, since its spelling would
-  then decide its link, and so the score, against rule 7.
-- Where should a listed word go if it leads the smallest clause around it, as in `[S δέ]`? It can't
-  depend on itself (rule 2). For now it keeps its link, so that its clause stays where I put it, and
-  it doesn't go on to the next clause out.
 
 ## Rules that must always hold
 1. Every word that I wrote appears exactly once, spelled as I wrote it and at its original position.
@@ -67,6 +62,7 @@
   `δέ—γάρ`, `*δέ`, `[δέ]`, a mark alone and the empty entry after a last comma are refused. A comma
   always ends an entry, and an entry may be repeated.
 - A listed word that leads a phrase takes the phrase's other words with it, since their links stay.
+- A listed word that leads the smallest clause around it doesn't go on to the next clause out.
 - Only a phrase with a `clause` rule is a clause to a listed word. A coordination of clauses isn't one.
 - A sentence that's miscopied, missing or reported earns none of its links. It has no warning about
   eight supplied words, since nothing in it is estimated.

@@ -1197,3 +1197,11 @@ test "so a right answer whose role is misjudged has it, in a class too" with sce
     expect run_class(hers, [("anna", theirs)], "anna").stdout.starts_with("anna: 100%, {score}")
   })
 }
+
+test "a misspelled postpositives line is told how a rule begins" with scenarios {
+  rules_text = "{class_rules}\npostpositive δέ"
+  with_tool(() => {
+    expect run_listing("links --rules rules.txt t.txt", "[S [V ἦλθεν] δέ]", rules_text)
+      == refused("rules.txt:6: a rule begins with phrase, clause, coordination or postpositives")
+  })
+}

@@ -74,8 +74,11 @@ fn parse_entry(entry: Str, line: Int) -> Text {
 }
 
 fn parse_rule(parts: [Str], line: Int) -> (Text, Rule) {
-  form = Form.from_name(parts[0])
-    else fail BadRule { line, message: "a rule begins with phrase, clause or coordination" }
+  form = Form.from_name(parts[0]) else fail BadRule {
+    line,
+    message: "a rule begins with phrase, clause, coordination or postpositives",
+  }
+
   malformed = BadRule { line, message: "expected: {form.name} {form.pattern}" }
   (opening, some(leaders)) = "{parts.join(" ")} ".cut_text(" led by ") else fail malformed
   (naming, joining) = opening.cut_text(" joined by ")
