@@ -93,6 +93,17 @@ expect_line 'Total: 100,003 of 100,004 links agree'
 expect_exit 1 class hers theirs hers
 [ "$(grep -c ' theirs$' out)" -eq 100002 ]
 
+# Many sentences on one line, with marks between them, and very long runs of marks at both ends.
+{ repeat 100000 '«'; repeat 40000 '[S [V ἦν] χαρὰ]·«'; echo '[S α]'; repeat 100000 '»'; } | tr -d '\n' > theirs
+{ repeat 40000 '[S [V ἦν] χαρά]'; echo '[S α]'; } > hers
+expect_exit 0 compare hers theirs
+expect_line 'Total: 80,001 of 80,001 links agree'
+
+# One clause, at the bottom of very deep coordinations, makes a clause of every conjunct.
+{ repeat 100000 '[Coord'; echo '[S α]'; repeat 100000 '[Conj καὶ] [V β]]'; } > deep
+expect_exit 0 outline deep
+[ "$(grep -c ' conjunct → 1  καὶ β$' out)" -eq 100000 ]
+
 # The rest have very many words listed.
 rules=listing
 { cat "$examples/rules.txt"; awk 'BEGIN { for (i = 1; i <= 20000; i++) print "postpositives δέ, ω" i }'; } > listing
