@@ -293,31 +293,41 @@ fn read_sentence(edit input: scan.Scanner, title: Text?, edit opening: Text) -> 
         _ = input.eat("]")
         _ = unclosed.pop()
       }
-      else => {
-        follows_bracket = input.text[..input.offset()].ends_with("]")
-        parts = part_at_dashes(read_word(edit input))
-
-        // Marks that are parted off between two dashes touch no bracket.
-        leans = if parts.size == 1 {
-          leaning(follows_bracket, input.peek() == '[')
-        } else {
-          :neither
-        }
-
-        draft.add_all(parts, open, leans)
-      }
+      else => draft.read_word(edit input, open)
     }
   }
 
   last = draft.last_written
     else fail input.error_at(brackets[0].offset, "this sentence has no written word")
+  attach(edit draft.words, last, draft.waiting)
+  opening = read_closing_marks(edit input, edit draft.words, last)
+  Sentence { title, words: words.number(draft.words), holders: draft.holders, brackets }
+}
+
+// Adds the marks that touch a sentence's end to its last written word. Returns those that belong to
+// the next sentence instead.
+fn read_closing_marks(edit input: scan.Scanner, edit typed: List<Typed>, last: Size) -> Text {
+  proved require is_last_written(typed, last) and are_words(typed)
+  claim typed.size == old typed.size and are_words(typed)
+  claim if succeeds {
+    letters(chars_of(result)).size == 0 and (result.is_empty() or ahead(input).first() == '[')
+  }
+
+  claim if succeeds {
+    accounts_for(
+      typed_tokens(typed),
+      chars_of(result),
+      tokens(ahead(input), 0),
+      typed_tokens(old typed) + tokens(ahead(old input), 0),
+    )
+  }
+
   marks = read_outer_marks(edit input)
   if not marks.is_empty() and input.peek() == '#' { fail input.error(comment_needs_space) }
 
-  (closing, rest) = part_marks(marks, leaning(true, input.peek() == '['))
-  attach(edit draft.words, last, draft.waiting + closing)
-  opening = rest
-  Sentence { title, words: words.number(draft.words), holders: draft.holders, brackets }
+  (closing, opening) = part_marks(marks, leaning(true, input.peek() == '['))
+  attach(edit typed, last, closing)
+  opening
 }
 
 // Reads `[KIND:role@tag`, or `[@tag`.
@@ -487,6 +497,35 @@ spec fn Draft.is_sound(self) -> Bool {
   letters(chars_of(@waiting)).size == 0
     and are_words(@words)
     and if @last_written is some(last) { is_last_written(@words, last) } else { true }
+}
+
+fn Draft.read_word(edit self, edit input: scan.Scanner, holder: Size) {
+  proved require ahead(input).first() is some(c) and not ends_token(c) and c != '#'
+  proved require not begins_title(ahead(input))
+  proved require @is_sound() and @holders.size == @words.size
+  claim @is_sound() and @holders.size == @words.size
+  claim every added in @holders { added == holder or (old @holders).has(added) }
+  claim if succeeds {
+    every depth: Size {
+      if depth > 0 {
+        written_text(typed_tokens(@words))
+              + chars_of(@waiting)
+              + written_text(tokens(ahead(input), depth))
+            == written_text(typed_tokens(old @words))
+              + chars_of(old @waiting)
+              + written_text(tokens(ahead(old input), depth))
+          and bare_words(typed_tokens(@words)) + bare_words(tokens(ahead(input), depth))
+            == bare_words(typed_tokens(old @words)) + bare_words(tokens(ahead(old input), depth))
+      }
+    }
+  }
+
+  follows_bracket = input.text[..input.offset()].ends_with("]")
+  parts = part_at_dashes(read_word(edit input))
+
+  // Marks that are parted off between two dashes touch no bracket.
+  leans = if parts.size == 1 { leaning(follows_bracket, input.peek() == '[') } else { :neither }
+  @add_all(parts, holder, leans)
 }
 
 fn Draft.add_all(edit self, take parts: List<Typed>, holder: Size, leans: Leaning) {
