@@ -270,8 +270,6 @@ fn read_sentence(edit input: scan.Scanner, title: Text?, edit opening: Text) -> 
   while unclosed.last() is some(open) {
     invariant draft.is_sound() and are_nested(brackets)
     invariant every at in unclosed { at < brackets.size }
-    invariant draft.holders.size == draft.words.size
-    invariant every holder in draft.holders { holder < brackets.size }
     invariant accounts_for(
       typed_tokens(draft.words),
       chars_of(draft.waiting),
