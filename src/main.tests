@@ -1,7 +1,31 @@
 // These tests run the real main on a simulated machine.
 import unicode
-import server/scenarios { CommandResult, run_command, write_file }
-import ./samples { sample_rules }
+import server/scenarios { CommandResult }
+
+const example_rules: Text = """
+  clause S led by V, VP, Inf, Ptc
+  phrase VP led by V
+  phrase NP led by N, Pron, Adj, S
+  phrase PP led by P
+  coordination Coord joined by Conj led by first conjunct
+  """
+
+// Runs one command on a new machine, which has the files `rules` and `teacher`, and the students'.
+fn run_tool(
+  command: Str,
+  teacher: Str = "",
+  students: [(Str, [u8])] = [],
+  rules: Str = example_rules,
+  input: [u8] = [],
+) -> CommandResult {
+  var result = CommandResult {}
+  scenarios.run(main, autostart: false, files: [("rules", rules), ("teacher", teacher)], () => {
+    for (path, contents) in students { scenarios.write_file(path, contents) }
+    result = scenarios.run_command(command, input)
+  })
+
+  result
+}
 
 const verses: Text = """
   = John 11:35
@@ -9,10 +33,6 @@ const verses: Text = """
 
   [S [NP:predicate@a πιστὸς] [V *ἐστίν] [NP:subject ὁ [N θεός]] [@a [N μάρτυς]]]
   """
-
-fn with_tool(scene: fn()) {
-  scenarios.run(main, autostart: false, files: [("rules", sample_rules), ("verses", verses)], scene)
-}
 
 fn refused(message: Str) -> CommandResult { CommandResult { exit_code: 2, stderr: "{message}\n" } }
 
@@ -31,96 +51,64 @@ test "links prints a row for each word" with scenarios {
       4   μάρτυς             → s1 (supplied: ἐστίν)  predicate
 
     """
-  with_tool(() => {
-    expect run_command("links -r rules verses") == CommandResult { stdout }
-    expect run_command("links --rules rules -", input: verses) == CommandResult { stdout }
-  })
+  expect run_tool("links -r rules teacher", verses) == CommandResult { stdout }
+  expect run_tool("links --rules rules -", input: verses) == CommandResult { stdout }
 }
 
 test "outline prints clauses, or their phrases" with scenarios {
-  with_tool(() => {
-    expect run_command("outline -r rules verses") == CommandResult {
-      stdout: "John 11:35\n  1-3  main  ἐδάκρυσεν ὁ Ἰησοῦς.\n\n"
-        + "Sentence 2\n  1-4 s1  main  πιστὸς (supplied: ἐστίν) ὁ θεός μάρτυς\n",
-    }
+  expect run_tool("outline -r rules teacher", verses) == CommandResult {
+    stdout: "John 11:35\n  1-3  main  ἐδάκρυσεν ὁ Ἰησοῦς.\n\n"
+      + "Sentence 2\n  1-4 s1  main  πιστὸς (supplied: ἐστίν) ὁ θεός μάρτυς\n",
+  }
 
-    expect run_command("outline -r rules --phrases verses").stdout
-      .starts_with("John 11:35\n  1    main         ἐδάκρυσεν\n  2-3  subject → 1      ὁ Ἰησοῦς.\n")
-  })
+  expect run_tool("outline -r rules --phrases teacher", verses).stdout
+    .starts_with("John 11:35\n  1    main         ἐδάκρυσεν\n  2-3  subject → 1      ὁ Ἰησοῦς.\n")
 }
 
 test "compare exits with 1 unless every link agrees" with scenarios {
-  with_tool(() => {
-    expect run_command("compare -r rules verses -", input: verses) == CommandResult {
-      stdout: "John 11:35: 3 of 3 links agree\n\nSentence 2: 5 of 5 links agree\n\nTotal: 8 of 8 links agree\n",
-    }
+  expect run_tool("compare -r rules teacher -", verses, input: verses) == CommandResult {
+    stdout: "John 11:35: 3 of 3 links agree\n\nSentence 2: 5 of 5 links agree\n\nTotal: 8 of 8 links agree\n",
+  }
 
-    wrong =
-      run_command("compare -r rules verses -", input: verses.replace("ὁ [N θεός]", "[N ὁ] θεός"))
-    expect wrong.exit_code == 1 and wrong.stdout.ends_with("Total: 6 of 8 links agree\n")
+  theirs = verses.replace("ὁ [N θεός]", "[N ὁ] θεός")
+  wrong = run_tool("compare -r rules teacher -", verses, input: theirs)
+  expect wrong.exit_code == 1 and wrong.stdout.ends_with("Total: 6 of 8 links agree\n")
 
-    write_file("student", "[X α β]")
-    expect run_command("compare -r rules verses student").stderr
-      == "student:1:1: Sentence 1: no leading word for [X α β]: there's no rule for X\n"
-  })
+  expect run_tool("compare -r rules teacher student", verses, [("student", "[X α β]")]).stderr
+    == "student:1:1: Sentence 1: no leading word for [X α β]: there's no rule for X\n"
 }
 
 test "a reported sentence doesn't stop the others" with scenarios {
-  with_tool(() => {
-    expect run_command("links -r rules -", input: "= One\n[S [V ἦν] [X α β]]\n[S ἀμήν]")
-      == CommandResult {
-        exit_code: 1,
-        stdout: "One\n  (not analyzed)\n\nSentence 2\n  1  ἀμήν  root\n",
-        stderr: "-:2:11: One: no leading word for [X α β]: there's no rule for X\n",
-      }
-  })
+  expect run_tool("links -r rules -", input: "= One\n[S [V ἦν] [X α β]]\n[S ἀμήν]")
+    == CommandResult {
+      exit_code: 1,
+      stdout: "One\n  (not analyzed)\n\nSentence 2\n  1  ἀμήν  root\n",
+      stderr: "-:2:11: One: no leading word for [X α β]: there's no rule for X\n",
+    }
 }
 
 test "input that can't be read exits with 2" with scenarios {
-  with_tool(() => {
-    write_file("bad", "\n[S ἦν")
-    expect run_command("links -r rules bad") == refused("bad:2:1: this [ is never closed")
-    expect run_command("links -r bad verses").stderr.starts_with("bad:2: a rule begins with")
-    expect run_command("links -r rules x") == refused("phrases: \"x\": no such file or folder")
-    expect run_command("links -r rules -", input: [0xe1]) == refused("-: this isn't UTF-8 text")
-    expect run_command("links verses").exit_code == 2
-  })
+  bad = "\n[S ἦν"
+  expect run_tool("links -r rules teacher", bad) == refused("teacher:2:1: this [ is never closed")
+  expect run_tool("links -r rules teacher", verses, rules: bad).stderr
+    .starts_with("rules:2: a rule begins with")
+  expect run_tool("links -r rules x") == refused("phrases: \"x\": no such file or folder")
+  expect run_tool("links -r rules -", input: [0xe1]) == refused("-: this isn't UTF-8 text")
+  expect run_tool("links teacher", verses).exit_code == 2
 }
 
 test "a comment doesn't swallow the line after a word processor's line break" with scenarios {
-  with_tool(() => {
-    expect run_command("outline -r rules -", input: "[S [V ἦν] # note\u{2028}ὁ λόγος\n]")
-      == CommandResult { stdout: "Sentence 1\n  1-3  main  ἦν ὁ λόγος\n" }
-  })
+  expect run_tool("outline -r rules -", input: "[S [V ἦν] # note\u{2028}ὁ λόγος\n]")
+    == CommandResult { stdout: "Sentence 1\n  1-3  main  ἦν ὁ λόγος\n" }
 }
 
 test "whatever ends the lines of the files, they're read alike" with scenarios {
   line_end = each("\r\n", "\r", "\u{b}", "\u{c}", "\u{85}", "\u{2028}", "\u{2029}")
-  rules_text = "# mine\n{sample_rules}\n{each("", "\nphrase")}"
+  rules_text = "# mine\n{example_rules}\n{each("", "\nphrase")}"
   text = "# week 1\n{verses}\n\n[S [V α] # note\nβ]\n{each("[X α β]", "]")}"
-  with_tool(() => {
-    write_file("rules", rules_text)
-    expected = run_command("links -r rules -", input: text)
-    write_file("rules", rules_text.replace("\n", line_end))
-    expect run_command("links -r rules -", input: text.replace("\n", line_end)) == expected
-  })
-}
-
-const class_rules: Text = """
-  clause S led by V, VP, Inf, Ptc
-  phrase VP led by V
-  phrase NP led by N, Pron, Adj, S
-  phrase PP led by P
-  coordination Coord joined by Conj led by first conjunct
-  """
-
-fn expect_marked_down(hers: Str, theirs: Str, stdout: Str) {
-  with_tool(() => {
-    write_file("rules", class_rules)
-    write_file("teacher", hers)
-    compared = run_command("compare -r rules teacher -", input: theirs)
-    expect compared.stdout == stdout and compared.exit_code == 1
-  })
+  expected = run_tool("links -r rules -", rules: rules_text, input: text)
+  (other_rules, other_text) = (rules_text.replace("\n", line_end), text.replace("\n", line_end))
+  expect run_tool("links -r rules -", rules: other_rules, input: other_text) == expected
 }
 
 test "a skipped sentence doesn't cost the later ones" with scenarios {
@@ -144,7 +132,8 @@ test "a skipped sentence doesn't cost the later ones" with scenarios {
     Total: 6 of 9 links agree
 
     """
-  expect_marked_down(hers, theirs, stdout)
+  compared = run_tool("compare -r rules teacher -", hers, input: theirs)
+  expect compared.stdout == stdout and compared.exit_code == 1
 }
 
 test "sentences pair by title and text, then by text, then by title" with scenarios {
@@ -195,7 +184,8 @@ test "sentences pair by title and text, then by text, then by title" with scenar
     Total: 10 of 21 links agree (1 sentence left out)
 
     """
-  expect_marked_down(hers, theirs, stdout)
+  compared = run_tool("compare -r rules teacher -", hers, input: theirs)
+  expect compared.stdout == stdout and compared.exit_code == 1
 }
 
 test "a reported sentence pairs by its text, and a repeated text pairs in order" with scenarios {
@@ -224,7 +214,8 @@ test "a reported sentence pairs by its text, and a repeated text pairs in order"
     Total: 10 of 15 links agree
 
     """
-  expect_marked_down(hers, theirs, stdout)
+  compared = run_tool("compare -r rules teacher -", hers, input: theirs)
+  expect compared.stdout == stdout and compared.exit_code == 1
 }
 
 test "a role on a phrase's leading member is graded as the phrase's" with scenarios {
@@ -250,7 +241,8 @@ test "a role on a phrase's leading member is graded as the phrase's" with scenar
     Total: 7 of 7 links agree, 1 of them with another role
 
     """
-  expect_marked_down(hers, theirs, stdout)
+  compared = run_tool("compare -r rules teacher -", hers, input: theirs)
+  expect compared.stdout == stdout and compared.exit_code == 1
 }
 
 test "it's printed too, unless a clause or the phrase's rule stops it" with scenarios {
@@ -268,10 +260,8 @@ test "it's printed too, unless a clause or the phrase's rule stops it" with scen
       8  υἱῷ       → 6 ἐν        means
 
     """
-  with_tool(() => {
-    write_file("rules", "clause S led by V\nphrase NP led by N, NP\nphrase PP led by :head")
-    expect run_command("links -r rules -", input) == CommandResult { stdout }
-  })
+  rules_text = "clause S led by V\nphrase NP led by N, NP\nphrase PP led by :head"
+  expect run_tool("links -r rules -", rules: rules_text, input: input) == CommandResult { stdout }
 }
 
 // Luke's genealogy, with a supplied υἱοῦ before each father after the first.
@@ -301,15 +291,14 @@ test "a score that may be an estimate says so" with scenarios {
     Total: 85 of 87 links agree
 
     """
-  expect_marked_down(hers, theirs, stdout)
+  compared = run_tool("compare -r rules teacher -", hers, input: theirs)
+  expect compared.stdout == stdout and compared.exit_code == 1
 }
 
 test "a reference after a sentence doesn't title the next one" with scenarios {
   input = "[S [V ἐδάκρυσεν] [NP:subject ὁ [N Ἰησοῦς]].] = John 11:35\n[S πάντοτε [V χαίρετε].]\n"
-  with_tool(() => {
-    expect run_command("links -r rules -", input)
-      == refused("-:1:46: a title needs a line of its own")
-  })
+  expect run_tool("links -r rules -", input: input)
+    == refused("-:1:46: a title needs a line of its own")
 }
 
 test "joined files are read, though each begins with a byte order mark" with scenarios {
@@ -327,86 +316,72 @@ test "joined files are read, though each begins with a byte order mark" with sce
       2  «ἔρχου»  → 1 λέγει·  object
 
     """
-  with_tool(() => {
-    expect run_command("links -r rules -", input) == CommandResult { stdout }
-  })
+  expect run_tool("links -r rules -", input: input) == CommandResult { stdout }
 }
 
 const wept: Text = "= John 11:35\n[S [V ἐδάκρυσεν] [NP:subject ὁ [N Ἰησοῦς]].]\n"
 
-// Runs `class` on the paths, with the students' files as given.
-fn run_class(hers: Str, files: [(Text, Text)], paths: Str, input: Str = "") -> CommandResult {
-  write_file("rules.txt", class_rules)
-  write_file("teacher.txt", hers)
-  for (path, text) in files { write_file(path, text) }
-
-  run_command("class --rules rules.txt teacher.txt {paths}", input)
-}
-
 test "class exits with 1 if compare would for anybody" with scenarios {
-  with_tool(() => {
-    right = run_class(wept, [("anna.txt", wept)], "anna.txt -", input: wept)
-    expect right.exit_code == 0
-    expect right.stdout.starts_with("anna: 100%, 3 of 3 links agree\n-: 100%, 3 of 3 links agree\n")
+  right = run_tool("class -r rules teacher anna.txt -", wept, [("anna.txt", wept)], input: wept)
+  expect right.exit_code == 0
+  expect right.stdout.starts_with("anna: 100%, 3 of 3 links agree\n-: 100%, 3 of 3 links agree\n")
 
-    for wrong in [wept.replace("subject", "object"), "{wept}[S ἀμήν]", ""] {
-      expect run_class(wept, [("ben.txt", wrong)], "ben.txt anna.txt").exit_code == 1
-    }
-  })
+  for wrong in [wept.replace("subject", "object"), "{wept}[S ἀμήν]", ""] {
+    files: [(Str, [u8])] = [("anna.txt", wept), ("ben.txt", wrong)]
+    expect run_tool("class -r rules teacher ben.txt anna.txt", wept, files).exit_code == 1
+  }
 }
 
 test "class needs a student, and refuses the same path twice" with scenarios {
-  with_tool(() => {
-    files: List<(Text, Text)> = [("anna.txt", wept), ("ben.txt", wept)]
-    expect run_class(wept, files, "anna.txt ben.txt anna.txt")
-      == refused("phrases: anna.txt is given twice")
-    expect run_class(wept, files, "- -") == refused("phrases: - is given twice")
-    expect run_class(wept, files, "").exit_code == 2
-  })
+  files: [(Str, [u8])] = [("anna.txt", wept), ("ben.txt", wept)]
+  expect run_tool("class -r rules teacher anna.txt ben.txt anna.txt", wept, files)
+    == refused("phrases: anna.txt is given twice")
+  expect run_tool("class -r rules teacher - -", wept, files) == refused("phrases: - is given twice")
+  expect run_tool("class -r rules teacher", wept, files).exit_code == 2
 }
 
 test "nothing is marked if the teacher's file or the rules can't be read" with scenarios {
-  with_tool(() => {
-    expect run_class("[S ἦν", [("anna.txt", wept)], "anna.txt")
-      == refused("teacher.txt:1:1: this [ is never closed")
-    expect run_command("class -r x verses anna.txt")
-      == refused("phrases: \"x\": no such file or folder")
-  })
+  expect run_tool("class -r rules teacher anna.txt", "[S ἦν", [("anna.txt", wept)])
+    == refused("teacher:1:1: this [ is never closed")
+  expect run_tool("class -r x teacher anna.txt", verses)
+    == refused("phrases: \"x\": no such file or folder")
 }
 
 test "a bad file doesn't stop the marking, and each message is the one that compare gives"
     with scenarios {
-  with_tool(() => {
-    write_file("binary", [0xe1])
-    marked = run_class(
-      "{wept}[X α β]",
-      [("anna", "[Y α β]"), ("ben", "[S\u{202e} α]"), ("dora", "{wept}[Z α β]")],
-      "anna ben cleo binary dora",
-    )
-    expect marked.exit_code == 2
-    expect marked.stdout.lines()[..5] == [
-      "anna: 0%, 0 of 3 links agree (1 sentence left out)",
-      "ben: not read",
-      "cleo: not read",
-      "binary: not read",
-      "dora: 100%, 3 of 3 links agree (1 sentence left out)",
-    ]
+  hers = "{wept}[X α β]"
+  (dora, binary) = ("{wept}[Z α β]", [u8(0xe1)])
+  files: [(Str, [u8])] = [
+    ("anna", "[Y α β]"),
+    ("ben", "[S\u{202e} α]"),
+    ("binary", binary),
+    ("dora", dora),
+  ]
+  marked = run_tool("class -r rules teacher anna ben cleo binary dora", hers, files)
+  expect marked.exit_code == 2
+  expect marked.stdout.lines()[..5] == [
+    "anna: 0%, 0 of 3 links agree (1 sentence left out)",
+    "ben: not read",
+    "cleo: not read",
+    "binary: not read",
+    "dora: 100%, 3 of 3 links agree (1 sentence left out)",
+  ]
 
-    hers = run_command("links -r rules.txt teacher.txt").stderr
-    theirs = ["anna", "ben", "cleo", "binary", "dora"].map(
-      path => "{run_command("compare -r rules.txt teacher.txt {path}").stderr.trim_prefix(hers)}"
-    )
-    expect not hers.is_empty() and not theirs.has("")
-    expect marked.stderr == hers + theirs.join("")
+  her_reports = run_tool("links -r rules teacher", hers).stderr
+  their_reports = ["anna", "ben", "cleo", "binary", "dora"].map(path => {
+    compared = run_tool("compare -r rules teacher {path}", hers, files)
+    "{compared.stderr.trim_prefix(her_reports)}"
   })
+
+  expect not her_reports.is_empty() and not their_reports.has("")
+  expect marked.stderr == her_reports + their_reports.join("")
 }
 
 test "a student who isn't read is in no section or count" with scenarios {
-  with_tool(() => {
-    expect run_class(wept, [("ben", ""), ("cleo", wept)], "anna ben cleo").stdout.lines()[4..]
-      == ["John 11:35: 1 of 2 right", "  Missing: ben"]
-    expect run_class(wept, [], "anna").stdout == "anna: not read\n\nJohn 11:35: 0 of 0 right\n"
-  })
+  marked = run_tool("class -r rules teacher anna ben cleo", wept, [("ben", ""), ("cleo", wept)])
+  expect marked.stdout.lines()[4..] == ["John 11:35: 1 of 2 right", "  Missing: ben"]
+  expect run_tool("class -r rules teacher anna", wept).stdout
+    == "anna: not read\n\nJohn 11:35: 0 of 0 right\n"
 }
 
 test "class tallies the links that were missed" with scenarios {
@@ -451,14 +426,14 @@ test "class tallies the links that were missed" with scenarios {
       3  Ἰησοῦς.  → 1 ἐδάκρυσεν as subject  1       → 1 ἐδάκρυσεν as object  ben
 
     """
-  with_tool(() => {
-    marked = run_class(
-      hers,
-      [("anna.txt", anna), ("ben.txt", ben), ("cleo.txt", hers), ("dora.txt", dora)],
-      "anna.txt ben.txt cleo.txt dora.txt",
-    )
-    expect marked.stdout == stdout and marked.exit_code == 1
-  })
+  files: [(Str, [u8])] = [
+    ("anna.txt", anna),
+    ("ben.txt", ben),
+    ("cleo.txt", hers),
+    ("dora.txt", dora),
+  ]
+  marked = run_tool("class -r rules teacher anna.txt ben.txt cleo.txt dora.txt", hers, files)
+  expect marked.stdout == stdout and marked.exit_code == 1
 }
 
 test "a class that's all right has no tables" with scenarios {
@@ -488,14 +463,9 @@ test "a class that's all right has no tables" with scenarios {
     John 11:35: 3 of 3 right
 
     """
-  with_tool(() => {
-    marked = run_class(
-      hers,
-      [("week3/zoe.txt", zoe), ("week3/anna.b.txt", anna), ("ben", hers)],
-      "week3/zoe.txt week3/anna.b.txt ben",
-    )
-    expect marked.stdout == stdout and marked.exit_code == 0
-  })
+  files: [(Str, [u8])] = [("week3/zoe.txt", zoe), ("week3/anna.b.txt", anna), ("ben", hers)]
+  marked = run_tool("class -r rules teacher week3/zoe.txt week3/anna.b.txt ben", hers, files)
+  expect marked.stdout == stdout and marked.exit_code == 0
 }
 
 test "a supplied word is named as the teacher has it, or by +" with scenarios {
@@ -540,20 +510,16 @@ test "a supplied word is named as the teacher has it, or by +" with scenarios {
       Extra supplied words: dora, eli
 
     """
-  with_tool(() => {
-    marked = run_class(
-      hers,
-      [
-        ("anna.txt", anna),
-        ("ben.txt", ben),
-        ("cleo.txt", cleo),
-        ("dora.txt", dora),
-        ("eli.txt", eli),
-      ],
-      "anna.txt ben.txt cleo.txt dora.txt eli.txt",
-    )
-    expect marked.stdout == stdout and marked.exit_code == 1
-  })
+  files: [(Str, [u8])] = [
+    ("anna.txt", anna),
+    ("ben.txt", ben),
+    ("cleo.txt", cleo),
+    ("dora.txt", dora),
+    ("eli.txt", eli),
+  ]
+  marked =
+    run_tool("class -r rules teacher anna.txt ben.txt cleo.txt dora.txt eli.txt", hers, files)
+  expect marked.stdout == stdout and marked.exit_code == 1
 }
 
 test "an answer says if it's a conjunct, and has a role only where the teacher gave one"
@@ -589,14 +555,9 @@ test "an answer says if it's a conjunct, and has a role only where the teacher g
       3  καὶ      → 5 ἀλήθεια as conjunction  1       → 9 ἐγένετο                       eli
 
     """
-  with_tool(() => {
-    marked = run_class(
-      hers,
-      [("eli.txt", eli), ("anna.txt", anna), ("ben.txt", ben)],
-      "eli.txt anna.txt ben.txt",
-    )
-    expect marked.stdout == stdout and marked.exit_code == 1
-  })
+  files: [(Str, [u8])] = [("eli.txt", eli), ("anna.txt", anna), ("ben.txt", ben)]
+  marked = run_tool("class -r rules teacher eli.txt anna.txt ben.txt", hers, files)
+  expect marked.stdout == stdout and marked.exit_code == 1
 }
 
 test "sentences that can't be compared are named under the table" with scenarios {
@@ -651,21 +612,17 @@ test "sentences that can't be compared are named under the table" with scenarios
       Miscopied: ben
 
     """
-  with_tool(() => {
-    marked = run_class(
-      hers,
-      [
-        ("anna.txt", anna),
-        ("ben.txt", ben),
-        ("cleo.txt", cleo),
-        ("dora.txt", dora),
-        ("eli.txt", ""),
-      ],
-      "anna.txt ben.txt cleo.txt dora.txt eli.txt",
-    )
-    expect marked.stdout == stdout and marked.exit_code == 1
-    expect marked.stderr.contains("Mark 1:1")
-  })
+  files: [(Str, [u8])] = [
+    ("anna.txt", anna),
+    ("ben.txt", ben),
+    ("cleo.txt", cleo),
+    ("dora.txt", dora),
+    ("eli.txt", ""),
+  ]
+  marked =
+    run_tool("class -r rules teacher anna.txt ben.txt cleo.txt dora.txt eli.txt", hers, files)
+  expect marked.stdout == stdout and marked.exit_code == 1
+  expect marked.stderr.contains("Mark 1:1")
 }
 
 test "students whose names clash are named by path, read or not" with scenarios {
@@ -682,15 +639,10 @@ test "students whose names clash are named by path, read or not" with scenarios 
       3  Ἰησοῦς.  → 1 ἐδάκρυσεν as subject  1       → 1 ἐδάκρυσεν as object  anna/hw.txt
 
     """
-  with_tool(() => {
-    marked = run_class(
-      wept,
-      [("anna/hw.txt", anna), ("ben/hw.txt", ben), ("dora.txt", wept)],
-      "anna/hw.txt ben/hw.txt cleo.txt dora.txt",
-    )
-    expect marked.stdout == stdout and marked.exit_code == 2
-    expect marked.stderr.contains("ben/hw.txt")
-  })
+  files: [(Str, [u8])] = [("anna/hw.txt", anna), ("ben/hw.txt", ben), ("dora.txt", wept)]
+  marked = run_tool("class -r rules teacher anna/hw.txt ben/hw.txt cleo.txt dora.txt", wept, files)
+  expect marked.stdout == stdout and marked.exit_code == 2
+  expect marked.stderr.contains("ben/hw.txt")
 }
 
 test "a student's warning and extra sentences come under the score" with scenarios {
@@ -707,27 +659,12 @@ test "a student's warning and extra sentences come under the score" with scenari
       3  Ἰωσὴφ  → 2 υἱός  1       → 1 ὢν   anna
 
     """
-  with_tool(() => {
-    marked = run_class(hers, [("anna.txt", anna), ("ben.txt", hers)], "anna.txt ben.txt")
-    expect marked.stdout == stdout and marked.exit_code == 1
-  })
+  files: [(Str, [u8])] = [("anna.txt", anna), ("ben.txt", hers)]
+  marked = run_tool("class -r rules teacher anna.txt ben.txt", hers, files)
+  expect marked.stdout == stdout and marked.exit_code == 1
 }
 
-const phrase_rules: Text = """
-  clause S led by V, Inf, Ptc
-  phrase NP led by N, Pron, Adj, S
-  phrase PP led by P
-  coordination Coord joined by Conj led by first conjunct
-  """
-
-const listing_rules: Text = "{phrase_rules}\npostpositives δέ, γάρ, οὖν"
-
-// Runs a command on the teacher's file, t.txt.
-fn run_listing(command: Str, hers: Str, rules_text: Str = listing_rules) -> CommandResult {
-  write_file("rules.txt", rules_text)
-  write_file("t.txt", hers)
-  run_command(command)
-}
+const listing_rules: Text = "{example_rules}\npostpositives δέ, γάρ, οὖν"
 
 test "δέ and γάρ go to their clauses' supplied verbs" with scenarios {
   hers = """
@@ -754,9 +691,7 @@ test "δέ and γάρ go to their clauses' supplied verbs" with scenarios {
       13  αἰώνιος.           → 12 ζωὴ
 
     """
-  with_tool(() => {
-    expect run_listing("links --rules rules.txt t.txt", hers) == CommandResult { stdout }
-  })
+  expect run_tool("links -r rules teacher", hers, rules: listing_rules) == CommandResult { stdout }
 }
 
 test "an outline of phrases parts a phrase at a listed word" with scenarios {
@@ -773,14 +708,12 @@ test "an outline of phrases parts a phrase at a listed word" with scenarios {
       7    subject → 6      Ἰωάννης
 
     """
-  with_tool(() => {
-    expect run_listing("outline --phrases --rules rules.txt t.txt", hers)
-      == CommandResult { stdout }
-  })
+  expect run_tool("outline --phrases -r rules teacher", hers, rules: listing_rules)
+    == CommandResult { stdout }
 }
 
 test "listed words match apart from case, punctuation and accents' encoding" with scenarios {
-  rules_text = "postpositives δέ  # the commonest\n{phrase_rules}\npostpositives δ’, γὰρ, δέ"
+  rules_text = "postpositives δέ  # the commonest\n{example_rules}\npostpositives δ’, γὰρ, δέ"
   hers = """
     = case and punctuation
     [S [NP:subject ὁ Δέ, [N δοῦλος]] [V ἦλθεν]]
@@ -818,10 +751,7 @@ test "listed words match apart from case, punctuation and accents' encoding" wit
       5  ἦλθεν   root
 
     """
-  with_tool(() => {
-    expect run_listing("links --rules rules.txt t.txt", hers, rules_text)
-      == CommandResult { stdout }
-  })
+  expect run_tool("links -r rules teacher", hers, rules: rules_text) == CommandResult { stdout }
 }
 
 test "a listed word goes to the smallest clause around it, if there's one" with scenarios {
@@ -854,13 +784,11 @@ test "a listed word goes to the smallest clause around it, if there's one" with 
       3  ἀγάπη  root
 
     """
-  with_tool(() => {
-    expect run_listing("links --rules rules.txt t.txt", hers) == CommandResult { stdout }
-  })
+  expect run_tool("links -r rules teacher", hers, rules: listing_rules) == CommandResult { stdout }
 }
 
 test "a listed conjunction is still the conjunction" with scenarios {
-  rules_text = "{phrase_rules}\ncoordination Pair joined by Conj led by last conjunction\n"
+  rules_text = "{example_rules}\ncoordination Pair joined by Conj led by last conjunction\n"
     + "postpositives δέ, τε"
   hers = """
     = a conjunction
@@ -893,10 +821,7 @@ test "a listed conjunction is still the conjunction" with scenarios {
       6  εἶπον    root
 
     """
-  with_tool(() => {
-    expect run_listing("links --rules rules.txt t.txt", hers, rules_text)
-      == CommandResult { stdout }
-  })
+  expect run_tool("links -r rules teacher", hers, rules: rules_text) == CommandResult { stdout }
 }
 
 test "a student who leaves out the tags around δέ loses no link" with scenarios {
@@ -914,10 +839,8 @@ test "a student who leaves out the tags around δέ loses no link" with scenario
     Total: 7 of 7 links agree
 
     """
-  with_tool(() => {
-    write_file("s.txt", theirs)
-    expect run_listing("compare --rules rules.txt t.txt s.txt", hers) == CommandResult { stdout }
-  })
+  expect run_tool("compare -r rules teacher student", hers, [("student", theirs)], listing_rules)
+    == CommandResult { stdout }
 }
 
 test "δέ inside a participle's clause still needs tags to reach the main verb" with scenarios {
@@ -947,29 +870,17 @@ test "δέ inside a participle's clause still needs tags to reach the main verb"
       2  δὲ    → 6 παρεγένοντο  2       → 4 γεννηθέντος  anna, cleo
 
     """
-  with_tool(() => {
-    write_file("anna.txt", anna)
-    write_file("ben.txt", ben)
-    write_file("cleo.txt", cleo)
-    expect run_listing("class --rules rules.txt t.txt anna.txt ben.txt cleo.txt", hers)
-      == CommandResult { exit_code: 1, stdout }
-  })
+  files: [(Str, [u8])] = [("anna.txt", anna), ("ben.txt", ben), ("cleo.txt", cleo)]
+  expect run_tool("class -r rules teacher anna.txt ben.txt cleo.txt", hers, files, listing_rules)
+    == CommandResult { exit_code: 1, stdout }
 }
 
 test "an entry of two words refuses the rules" with scenarios {
   rules_text = "{listing_rules}\npostpositives μέν τε"
   hers = "[S [V ἦλθεν] δέ]"
-  with_tool(() => {
-    expect run_listing("links --rules rules.txt t.txt", hers, rules_text) == refused(
-      "rules.txt:6: expected single words with commas between them, as in: postpositives δέ, γάρ"
-    )
-  })
-}
-
-// Runs a command on the teacher's file, t.txt, and a student's, s.txt.
-fn run_compare(hers: Str, theirs: Str, rules_text: Str = class_rules) -> CommandResult {
-  write_file("s.txt", theirs)
-  run_listing("compare --rules rules.txt t.txt s.txt", hers, rules_text)
+  expect run_tool("links -r rules teacher", hers, rules: rules_text) == refused(
+    "rules:7: expected single words with commas between them, as in: postpositives δέ, γάρ"
+  )
 }
 
 test "a right copy agrees, with a grave, an elision or a breathing typed another way"
@@ -1014,9 +925,8 @@ test "a right copy agrees, with a grave, an elision or a breathing typed another
     Total: 10 of 13 links agree
 
     """
-  with_tool(() => {
-    expect run_compare(hers, theirs) == CommandResult { exit_code: 1, stdout }
-  })
+  expect run_tool("compare -r rules teacher student", hers, [("student", theirs)])
+    == CommandResult { exit_code: 1, stdout }
 }
 
 test "a listed word may be elided with a breathing, and prints as typed" with scenarios {
@@ -1029,27 +939,24 @@ test "a listed word may be elided with a breathing, and prints as typed" with sc
       4  ἦλθεν    root
 
     """
-  with_tool(() => {
-    expect run_listing("links --rules rules.txt t.txt", hers, "{class_rules}\npostpositives δ’")
-      == CommandResult { stdout }
-  })
+  expect run_tool("links -r rules teacher", hers, rules: "{example_rules}\npostpositives δ’")
+    == CommandResult { stdout }
 }
 
 test "a decomposed breathing before a bracket is its word's, and takes no position" with scenarios {
   decomposed = "= decomposed\n[S \u{1fbf}\u{301}[V Εστιν] θεο\u{301}ς]"
-  with_tool(() => {
-    expect run_compare("= decomposed\n[S [V Ἔστιν] θεός]", decomposed)
-      == CommandResult { stdout: "decomposed: 2 of 2 links agree\n\nTotal: 2 of 2 links agree\n" }
-    expect run_listing("links --rules rules.txt t.txt", decomposed).stdout.lines() == [
-      "decomposed",
-      "  1  \u{1fbf}\u{301}Εστιν  root",
-      "  2  θεο\u{301}ς    → 1 \u{1fbf}\u{301}Εστιν",
-    ]
-  })
+  composed = "= decomposed\n[S [V Ἔστιν] θεός]"
+  expect run_tool("compare -r rules teacher student", composed, [("student", decomposed)])
+    == CommandResult { stdout: "decomposed: 2 of 2 links agree\n\nTotal: 2 of 2 links agree\n" }
+  expect run_tool("links -r rules teacher", decomposed).stdout.lines() == [
+    "decomposed",
+    "  1  \u{1fbf}\u{301}Εστιν  root",
+    "  2  θεο\u{301}ς    → 1 \u{1fbf}\u{301}Εστιν",
+  ]
 }
 
 test "punctuation that touches a sentence doesn't refuse a student's file" with scenarios {
-  files: List<(Text, Text)> = [
+  files: [(Str, [u8])] = [
     ("anna.txt", "[S πάντοτε [V χαίρετε]].\n"),
     ("ben.txt", "[S πάντοτε [V χαίρετε]].ἀμήν\n"),
     ("cleo.txt", "«[S πάντοτε [V χαίρετε]].»  # done\n"),
@@ -1070,10 +977,8 @@ test "punctuation that touches a sentence doesn't refuse a student's file" with 
 
     """
   hers = "= 1 Thess 5:16\n[S πάντοτε [V χαίρετε].]\n"
-  with_tool(() => {
-    expect run_class(hers, files, "anna.txt ben.txt cleo.txt dora.txt")
-      == CommandResult { exit_code: 2, stdout, stderr }
-  })
+  expect run_tool("class -r rules teacher anna.txt ben.txt cleo.txt dora.txt", hers, files)
+    == CommandResult { exit_code: 2, stdout, stderr }
 }
 
 test "it joins that sentence's nearest written word" with scenarios {
@@ -1098,10 +1003,7 @@ test "it joins that sentence's nearest written word" with scenarios {
       s1  (supplied: εἰσίν)  root
 
     """
-  with_tool(() => {
-    expect run_listing("links --rules rules.txt t.txt", hers, class_rules)
-      == CommandResult { stdout }
-  })
+  expect run_tool("links -r rules teacher", hers) == CommandResult { stdout }
 }
 
 test "a finished clause isn't interrupted by a conjunct that has no clause's bracket"
@@ -1129,14 +1031,11 @@ test "a finished clause isn't interrupted by a conjunct that has no clause's bra
       6-8  conjunct → 2  καὶ ἔφαγον πάντες
 
     """
-  with_tool(() => {
-    expect run_listing("outline --rules rules.txt t.txt", hers, class_rules)
-      == CommandResult { stdout }
-  })
+  expect run_tool("outline -r rules teacher", hers) == CommandResult { stdout }
 }
 
 test "a label may have combining marks, and is the same decomposed" with scenarios {
-  rules_text = "{class_rules}\nclause Sätzchen led by :Prädikat"
+  rules_text = "{example_rules}\nclause Sätzchen led by :Prädikat"
   hers = """
     = German
     [Sätzchen [N:Prädikat λόγος] [V ἦν]]
@@ -1159,9 +1058,9 @@ test "a label may have combining marks, and is the same decomposed" with scenari
     Total: 8 of 8 links agree
 
     """
-  with_tool(() => {
-    expect run_compare(hers, unicode.nfd(hers), rules_text) == CommandResult { stdout }
-  })
+  theirs = unicode.nfd(hers)
+  expect run_tool("compare -r rules teacher student", hers, [("student", theirs)], rules_text)
+    == CommandResult { stdout }
 }
 
 test "a role that's marked wrong past eight supplied words has the warning" with scenarios {
@@ -1180,11 +1079,10 @@ test "a role that's marked wrong past eight supplied words has the warning" with
     Total: 57 of 57 links agree, 2 of them with another role
 
     """
-  expect_marked_down(
-    both.replace("[NP [N υἱός]", "[NP:predicate [N υἱός]"),
-    both.replace("[NP [N υἱός]", "[NP:subject [N υἱός]"),
-    stdout,
-  )
+  hers = both.replace("[NP [N υἱός]", "[NP:predicate [N υἱός]")
+  theirs = both.replace("[NP [N υἱός]", "[NP:subject [N υἱός]")
+  compared = run_tool("compare -r rules teacher -", hers, input: theirs)
+  expect compared.stdout == stdout and compared.exit_code == 1
 }
 
 test "so a right answer whose role is misjudged has it, in a class too" with scenarios {
@@ -1192,16 +1090,14 @@ test "so a right answer whose role is misjudged has it, in a class too" with sce
   theirs = "[S [V α] * * * * * [NP:subject [N *β] [Det:article *γ]] [NP [N *δ] [Det:attribute *ε]]]"
   score = "10 of 10 links agree, 1 of them with another role\n"
     + "  More than eight words are supplied, so this score may be too low.\n"
-  with_tool(() => {
-    expect run_compare(hers, theirs).stdout.starts_with("Sentence 1: {score}")
-    expect run_class(hers, [("anna", theirs)], "anna").stdout.starts_with("anna: 100%, {score}")
-  })
+  expect run_tool("compare -r rules teacher student", hers, [("student", theirs)]).stdout
+    .starts_with("Sentence 1: {score}")
+  expect run_tool("class -r rules teacher anna", hers, [("anna", theirs)]).stdout
+    .starts_with("anna: 100%, {score}")
 }
 
 test "a misspelled postpositives line is told how a rule begins" with scenarios {
-  rules_text = "{class_rules}\npostpositive δέ"
-  with_tool(() => {
-    expect run_listing("links --rules rules.txt t.txt", "[S [V ἦλθεν] δέ]", rules_text)
-      == refused("rules.txt:6: a rule begins with phrase, clause, coordination or postpositives")
-  })
+  rules_text = "{example_rules}\npostpositive δέ"
+  expect run_tool("links -r rules teacher", "[S [V ἦλθεν] δέ]", rules: rules_text)
+    == refused("rules:6: a rule begins with phrase, clause, coordination or postpositives")
 }
