@@ -111,7 +111,7 @@ fn written_dependents(model: [Model], word: Int) -> List<Int> {
   indexes(written_count).filter(at => model[at].head == word)
 }
 
-test "nor would any in a long sentence, once those with the same written dependents are paired" (
+test "a long sentence gets the best pairing that keeps words with the same written dependents" (
   teacher: Drawing,
   student: Drawing,
 ) {

@@ -193,7 +193,7 @@ pub fn analysis_of(draws: [Draw], spellings: [u8] = []) -> Analysis {
   analyzed(brackets(model, false), model_rules)
 }
 
-test "where the supplied words are typed doesn't change a wrong answer's score either" (
+test "where the supplied words are typed doesn't change a wrong answer's score" (
   draws: Few<Draw>,
   extras: Few<Draw>,
   shift: u8,

@@ -319,7 +319,7 @@ test "a byte order mark doesn't give a title a line of its own" {
   expect mistake_in("[S α]\u{feff}= T\n[S β]") == "1:7: a title needs a line of its own"
 }
 
-test "inside a sentence, it's kept like any other mark" {
+test "inside a sentence, a byte order mark is kept like any other mark" {
   expect words_of("[S [V α] \u{feff} β\u{feff}γ]") == "1=α\u{feff} 2=β\u{feff}γ"
 }
 

@@ -20,7 +20,7 @@ test "coordinated clauses line up, each with its conjunction" {
   ]
 }
 
-test "they line up when the conjunction leads, too" {
+test "coordinated clauses line up when the conjunction leads" {
   rules = "{sample_rules}\ncoordination And joined by word led by conjunction"
   expect text(analyzed("[S [V οἶδα] [And [S α] καὶ [S β]]]", rules), :clauses).lines() == [
     "  1  main          οἶδα",

@@ -63,7 +63,7 @@ test "supplied words with no written dependents pair by their heads and roles" {
   expect supplied_pairs("[S [V ἦν] *a [NP *b *c]]", "[S [V ἦν] [NP *x *y] *z]") == "a=z b=x c=y"
 }
 
-test "one that hangs elsewhere pairs only if it's spelled alike" {
+test "a supplied word that hangs elsewhere pairs only if it's spelled alike" {
   expect supplied_pairs("[S [V ἦν] *a *b α]", "[S [V ἦν] [NP *x *b α]]") == "a=none b=b"
 }
 

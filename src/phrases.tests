@@ -58,7 +58,7 @@ test "a phrase with no words is reported" {
   expect joined("[S [A@a α] [B [@a β]]]") == "[B] has no words of its own"
 }
 
-test "so is a piece with nothing in it" {
+test "a tagged piece with nothing in it is reported" {
   expect joined("[S [NP@a πνεύματι] βαπτισθήσεσθε [@a] ἁγίῳ]") == "[@a] has no words of its own"
   expect joined("[S [NP@a] πνεύματι βαπτισθήσεσθε [@a ἁγίῳ]]") == "[NP@a] has no words of its own"
 }

@@ -76,7 +76,7 @@ test "a word is listed whatever its punctuation, case and encoding, and with a g
   expect is_listed(each("δ'", "δ\u{2bc}", "δ\u{1fbd}"), "postpositives δ’")
 }
 
-test "other accents and breathings count, and an elided form is another word" {
+test "a word with another accent or breathing isn't listed, and nor is an elided form" {
   expect not is_listed(each("δε", "δ’", "οὐδέ", "οὗν", "οὔν", "τέ"), "postpositives δέ, οὖν, τε")
 }
 

@@ -55,7 +55,7 @@ test "two spellings have one key just when their accents are the same, however t
   }
 }
 
-test "such a sign is still punctuation where it marks an elision or a quotation" {
+test "a breathing's sign is punctuation where it marks an elision or a quotation" {
   expect key_of("ἀπ\u{1fbf}") == key_of("ἀπ’") and key_of("\u{1fbf}γώ") == key_of("’γώ")
   expect key_of("\u{1ffe}αὐτός\u{1fbf}") == key_of("αὐτός")
 }

@@ -1,0 +1,42 @@
+// What `links` prints.
+import server/scenarios { CommandResult }
+import /src/main { run_tool, verses }
+
+test "links prints a row for each word" with scenarios {
+  stdout = """
+    John 11:35
+      1  ἐδάκρυσεν  root
+      2  ὁ          → 3 Ἰησοῦς.
+      3  Ἰησοῦς.    → 1 ἐδάκρυσεν  subject
+
+    Sentence 2
+      1   πιστὸς             → 4 μάρτυς
+      s1  (supplied: ἐστίν)  root
+      2   ὁ                  → 3 θεός
+      3   θεός               → s1 (supplied: ἐστίν)  subject
+      4   μάρτυς             → s1 (supplied: ἐστίν)  predicate
+
+    """
+  expect run_tool("links -r rules teacher", verses) == CommandResult { stdout }
+  expect run_tool("links --rules rules -", input: verses) == CommandResult { stdout }
+}
+
+test "a leading member's role is its phrase's, unless a clause or the phrase's rule stops it"
+    with scenarios {
+  input = "[S [V:verb ἠγάπησεν] [NP [NP ὁ [N:subject θεὸς]]] [NP:object τὸν [N:noun κόσμον]] "
+    + "[PP [P:head ἐν] [NP τῷ [N:means υἱῷ]]]]"
+  stdout = """
+    Sentence 1
+      1  ἠγάπησεν  root
+      2  ὁ         → 3 θεὸς
+      3  θεὸς      → 1 ἠγάπησεν  subject
+      4  τὸν       → 5 κόσμον
+      5  κόσμον    → 1 ἠγάπησεν  object
+      6  ἐν        → 1 ἠγάπησεν
+      7  τῷ        → 8 υἱῷ
+      8  υἱῷ       → 6 ἐν        means
+
+    """
+  rules_text = "clause S led by V\nphrase NP led by N, NP\nphrase PP led by :head"
+  expect run_tool("links -r rules -", rules: rules_text, input: input) == CommandResult { stdout }
+}
