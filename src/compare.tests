@@ -8,7 +8,16 @@ fn compared(hers: Str, theirs: Str) -> List<Text> {
   "{found.text}{found.is_same}".lines().filter(line => not line.is_empty()).map(line => "{line}")
 }
 
-test "sentences pair by title, and in order under one title" {
+// Says which sentences were paired, as in "α γ" for her α and the student's γ. The two files have
+// no text in common, so only their titles or their order can pair them.
+fn miscopied_pairs(hers: Str, theirs: Str) -> List<Text> {
+  compared(hers, theirs).filter_map(line => {
+    words = try line.strip_prefix("  The texts differ at word 1: the teacher has ")
+    words.trim_suffix(".").replace(", and the student has", "")
+  })
+}
+
+test "sentences with the same text pair, whatever their titles and order" {
   expect compared("= A\n[S α]\n= B\n[S β]\n= A\n[S γ]", "= B\n[S β]\n= A\n[S α]\n= A\n[S γ]") == [
     "A: 1 of 1 link agrees",
     "B: 1 of 1 link agrees",
@@ -16,10 +25,36 @@ test "sentences pair by title, and in order under one title" {
     "Total: 3 of 3 links agree",
     "true",
   ]
+  expect compared("= A\n[S α]\n= B\n[S β]", "[S α]\n= A\n[S β]").last() == "true"
 }
 
-test "they pair in order if any has no title" {
-  expect compared("= A\n[S α]\n= B\n[S β]", "[S α]\n= A\n[S β]").last() == "true"
+test "a sentence pairs by its text, whichever edition it's from" {
+  expect compared("[S χαρά,][S ἀλλ’]", "[S ἀλλ\u{313}][S χαρὰ]").last() == "true"
+}
+
+test "miscopied sentences pair by title, and in order under one title" {
+  expect miscopied_pairs("= A\n[S α]\n= B\n[S β]\n= A\n[S γ]", "= B\n[S δ]\n= A\n[S ε]\n= A\n[S ζ]")
+    == ["α ε", "β δ", "γ ζ"]
+}
+
+test "miscopied sentences pair in order if any in either file has no title" {
+  expect miscopied_pairs("= A\n[S α]\n= B\n[S β]", "[S γ]\n= A\n[S δ]") == ["α γ", "β δ"]
+  expect miscopied_pairs("[S α]\n= A\n[S β]", "= A\n[S γ]\n= B\n[S δ]") == ["α γ", "β δ"]
+}
+
+test "titles pair however their accents are encoded, and in either case" {
+  title = each("Ἰω\u{1f71}ννης 1", "Ἰωα\u{301}ννης 1", "\u{1fbf}Ιωάννης 1", "ἰωάννης 1")
+  expect miscopied_pairs("= Ἰω\u{3ac}ννης 1\n[S α]", "= Ἰωαννης 1\n[S β]\n= {title}\n[S γ]")
+    == ["α γ"]
+}
+
+test "a title's breathing may be typed before it, whatever others it has" {
+  expect compared("= Ἔῤῥωσθε\n[S α]", "= \u{1fce}Εῤῥωσθε\n[S β]")[1].contains("The texts differ")
+}
+
+test "a title's punctuation counts" {
+  expect miscopied_pairs("= 1:15\n[S α]\n= 11:5\n[S β]", "= 11:5\n[S γ]\n= 1:15\n[S δ]")
+    == ["α δ", "β γ"]
 }
 
 test "a sentence that's missing, reported or miscopied earns nothing" {
@@ -77,15 +112,6 @@ test "the total adds up the sentences, in whatever order they're answered" (answ
 
   expect compared(hers, theirs).last_items(2)
     == ["Total: {total.text()}", "{answers.all(answer => answer == :right)}"]
-}
-
-test "titles pair however their accents are encoded, and in either case" {
-  title = each("Ἰω\u{1f71}ννης 1", "Ἰωα\u{301}ννης 1", "\u{1fbf}Ιωάννης 1", "ἰωάννης 1")
-  expect compared("= Ἰω\u{3ac}ννης 1\n[S α]", "= {title}\n[S α]").last() == "true"
-}
-
-test "a title's punctuation still counts" {
-  expect compared("= 1:15\n[S α]\n= 11:5\n[S β]", "= 11:5\n[S β]\n= 1:15\n[S α]").last() == "true"
 }
 
 type Few<T> = List<T> where it.size <= 6
@@ -186,7 +212,7 @@ test "the student's extras come last, and together if they share a title" {
 
 const warning: Text = "  More than eight words are supplied, so this score may be too low."
 
-test "a score has a warning just when it's compared, short of full and over the limit" {
+test "a score has the warning just when a link or a role is wrong, past eight supplied words" {
   counts = [0, 8, 9, 12]
   (hers, theirs, answer) = (each(counts), each(counts), each(Answer.all))
   lines = compared(
@@ -195,15 +221,7 @@ test "a score has a warning just when it's compared, short of full and over the 
   )
   supplied = if answer == :extra_word { theirs + 1 } else { theirs }
   is_compared = answer is not :miscopied | :reported | :missing
-  is_short = hers != supplied or answer is :other_link | :other_role
-  is_due = is_compared and is_short and (hers > 8 or supplied > 8)
+  has_mistake = hers != supplied or answer is :other_link | :other_role
+  is_due = is_compared and has_mistake and (hers > 8 or supplied > 8)
   expect lines.find(warning) == if is_due { some(1) } else { none }
-}
-
-test "a sentence pairs by its text, whichever edition it's from" {
-  expect compared("[S χαρά,][S ἀλλ’]", "[S ἀλλ\u{313}][S χαρὰ]").last() == "true"
-}
-
-test "a title's breathing may be typed before it, whatever others it has" {
-  expect compared("= Ἔῤῥωσθε\n[S α]", "= \u{1fce}Εῤῥωσθε\n[S β]")[1].contains("The texts differ")
 }
