@@ -1,5 +1,5 @@
 // What `compare` prints: which sentences it pairs, and how it grades their roles.
-import server/scenarios
+import server/scenarios { CommandResult }
 import /src/main { run_tool }
 
 test "a skipped sentence doesn't cost the later ones" with scenarios {
@@ -134,4 +134,31 @@ test "a role on a phrase's leading member is graded as the phrase's" with scenar
     """
   compared = run_tool("compare -r rules teacher -", hers, input: theirs)
   expect compared.stdout == stdout and compared.exit_code == 1
+}
+
+test "a role on the leading conjunct isn't graded, and a role's case counts" with scenarios {
+  hers = """
+    = on the leading conjunct
+    [S [Coord [N:subject Πέτρος] [Conj καὶ] [N Ἰωάννης]] [V εἶπον]]
+    = a role's case
+    [S [V ἐδάκρυσεν] [N:subject Ἰησοῦς]]
+    """
+  theirs = """
+    = on the leading conjunct
+    [S [Coord [N:object Πέτρος] [Conj καὶ] [N Ἰωάννης]] [V εἶπον]]
+    = a role's case
+    [S [V ἐδάκρυσεν] [N:Subject Ἰησοῦς]]
+    """
+  stdout = """
+    on the leading conjunct: 4 of 4 links agree
+
+    a role's case: 2 of 2 links agree, 1 of them with another role
+         word    teacher                   student
+      2  Ἰησοῦς  → 1 ἐδάκρυσεν as subject  → 1 ἐδάκρυσεν as Subject
+
+    Total: 6 of 6 links agree, 1 of them with another role
+
+    """
+  expect run_tool("compare -r rules teacher student", hers, [("student", theirs)])
+    == CommandResult { exit_code: 1, stdout }
 }

@@ -1,6 +1,6 @@
 // What `links` prints.
 import server/scenarios { CommandResult }
-import /src/main { run_tool, verses }
+import /src/main { example_rules, run_tool, verses }
 
 test "links prints a row for each word" with scenarios {
   stdout = """
@@ -38,5 +38,55 @@ test "a leading member's role is its phrase's, unless a clause or the phrase's r
 
     """
   rules_text = "clause S led by V\nphrase NP led by N, NP\nphrase PP led by :head"
+  expect run_tool("links -r rules -", rules: rules_text, input: input) == CommandResult { stdout }
+}
+
+test "a tie, a tag used once and a clause with no verb are each reported" with scenarios {
+  hers = """
+    = a tie
+    [NP [N Ἰησοῦς] [N Χριστός]]
+    = a tag used once
+    [S [V ἔχει] [NP@a [N ζωὴν]] αἰώνιον]
+    = no verb
+    [S [NP ὁ [N θεὸς]] [N ἀγάπη]]
+    = good
+    [S πάντοτε [V χαίρετε]]
+    """
+  stdout = """
+    a tie
+      (not analyzed)
+
+    a tag used once
+      (not analyzed)
+
+    no verb
+      (not analyzed)
+
+    good
+      1  πάντοτε  → 2 χαίρετε
+      2  χαίρετε  root
+
+    """
+  linked = run_tool("links -r rules teacher", hers)
+  expect linked.stdout == stdout and linked.exit_code == 1
+  expect linked.stderr.contains("more than one member matches N (rules, line 3)")
+}
+
+test "a coordination may be led by its last conjunct" with scenarios {
+  rules_text = example_rules.replace("first conjunct", "last conjunct")
+  input = "= Exercise #3 # an editor's brackets\r\n"
+    + `[S [V ἦλθον] [Coord:subject [NP \[ὁ\] [N Πέτρος]] `
+    + "[Conj καὶ] [N Ἰάκωβος] [Conj καὶ] [N Ἰωάννης]]]\r\n"
+  stdout = """
+    Exercise #3
+      1  ἦλθον    root
+      2  [ὁ]      → 3 Πέτρος
+      3  Πέτρος   → 7 Ἰωάννης  conjunct
+      4  καὶ      → 5 Ἰάκωβος  conjunction
+      5  Ἰάκωβος  → 7 Ἰωάννης  conjunct
+      6  καὶ      → 7 Ἰωάννης  conjunction
+      7  Ἰωάννης  → 1 ἦλθον    subject
+
+    """
   expect run_tool("links -r rules -", rules: rules_text, input: input) == CommandResult { stdout }
 }

@@ -12,6 +12,27 @@ test "outline prints clauses, or their phrases" with scenarios {
     .starts_with("John 11:35\n  1    main         ἐδάκρυσεν\n  2-3  subject → 1      ὁ Ἰησοῦς.\n")
 }
 
+test "a subordinate clause is indented, under a written verb or a supplied one" with scenarios {
+  hers = """
+    = John 14:24
+    [S καὶ [NP:subject ὁ [N λόγος] [S:relative ὃν [V ἀκούετε]]] οὐκ [V ἔστιν] [Adj:predicate ἐμὸς]]
+    = Matthew 5:8
+    [S [Adj:predicate μακάριοι] [V *εἰσίν] [NP:subject οἱ [Adj καθαροὶ]], [S:cause ὅτι [NP:object τὸν [N θεὸν]] [V ὄψονται]]].
+    """
+  stdout = """
+    John 14:24
+      1-3  main          καὶ ὁ λόγος …
+      4-5  relative → 3      ὃν ἀκούετε
+      6-8  continues 1   … οὐκ ἔστιν ἐμὸς
+
+    Matthew 5:8
+      1-3 s1  main        μακάριοι (supplied: εἰσίν) οἱ καθαροὶ,
+      4-7     cause → s1      ὅτι τὸν θεὸν ὄψονται.
+
+    """
+  expect run_tool("outline -r rules teacher", hers) == CommandResult { stdout }
+}
+
 test "a finished clause isn't interrupted by a conjunct that has no clause's bracket"
     with scenarios {
   hers = """
@@ -38,4 +59,28 @@ test "a finished clause isn't interrupted by a conjunct that has no clause's bra
 
     """
   expect run_tool("outline -r rules teacher", hers) == CommandResult { stdout }
+}
+
+test "--phrases parts only the leading one of coordinated verb phrases" with scenarios {
+  hers = """
+    = two verb phrases
+    [S [Coord [VP [V ἔλαβεν] [N:object ἄρτον]] [Conj καὶ] [VP [V ἔδωκεν] [Pron:object αὐτὸν]]]]
+    = a verb before a clause
+    [Coord [VP [V Ἔγειρε] νῦν] [Conj καὶ] [S [V ἆρον] [NP:object τὸν [N κράβαττον]]]]
+    """
+  stdout = """
+    two verb phrases
+      1    main          ἔλαβεν
+      2    object → 1        ἄρτον
+      3-5  conjunct → 1  καὶ ἔδωκεν αὐτὸν
+
+    a verb before a clause
+      1    main             Ἔγειρε
+      2    → 1                  νῦν
+      3    conjunction → 4      καὶ
+      4    conjunct → 1     ἆρον
+      5-6  object → 4           τὸν κράβαττον
+
+    """
+  expect run_tool("outline --phrases -r rules teacher", hers) == CommandResult { stdout }
 }

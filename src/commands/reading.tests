@@ -90,3 +90,10 @@ test "punctuation that touches a sentence doesn't refuse a student's file" with 
   expect run_tool("class -r rules teacher anna.txt ben.txt cleo.txt dora.txt", hers, files)
     == CommandResult { exit_code: 2, stdout, stderr }
 }
+
+test "a comment that touches a sentence's last mark refuses the file" with scenarios {
+  expect run_tool("links -r rules teacher", "[S [V σιώπα]]\n[S πάντοτε [V χαίρετε]].# note\n")
+    == refused(
+      `teacher:2:25: a # needs a space before it to begin a comment. For a written one, type \#`
+    )
+}

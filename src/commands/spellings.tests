@@ -61,6 +61,76 @@ test "a decomposed breathing before a bracket is its word's, and takes no positi
   ]
 }
 
+test "in a supplied word, case and punctuation don't count, but a grave isn't an acute"
+    with scenarios {
+  hers = """
+    = spelled alike
+    [S [V ἦν] [NP [N λόγος] *ἐστίν] φῶς]
+    = with a grave
+    [S [V ἦν] [NP [N λόγος] *ἐστίν] φῶς]
+    """
+  theirs = """
+    = spelled alike
+    [S [V ἦν] [N λόγος] [NP [N φῶς] *Ἐστίν,]]
+    = with a grave
+    [S [V ἦν] [N λόγος] [NP [N φῶς] *ἐστὶν]]
+    """
+  stdout = """
+    spelled alike: 3 of 4 links agree
+          word               teacher    student
+      s1  (supplied: ἐστίν)  → 2 λόγος  → 3 φῶς
+
+    with a grave: 3 of 5 links agree
+          word               teacher       student
+      s1  (supplied: ἐστίν)  → 2 λόγος     not supplied
+      +   (supplied: ἐστὶν)  not supplied  → 3 φῶς
+
+    Total: 6 of 9 links agree
+
+    """
+  expect run_tool("compare -r rules teacher student", hers, [("student", theirs)])
+    == CommandResult { exit_code: 1, stdout }
+}
+
+test "in a title, case doesn't count, but punctuation does, and a grave isn't an acute"
+    with scenarios {
+  hers = """
+    = Ἰωάννης 1
+    [S [V ἦν]]
+    = 1:15
+    [S [V μένει]]
+    = χαρά
+    [S [V χαίρετε]]
+    """
+  theirs = """
+    = χαρὰ
+    [S [V χαίρε]]
+    = 11:5
+    [S [V μενεῖ]]
+    = ἰωάννης 1
+    [S [V ἦλθεν]]
+    """
+  stdout = """
+    Ἰωάννης 1: 0 of 1 link agrees
+      The texts differ at word 1: the teacher has ἦν, and the student has ἦλθεν.
+
+    1:15: 0 of 1 link agrees
+      The student doesn't have this sentence.
+
+    χαρά: 0 of 1 link agrees
+      The student doesn't have this sentence.
+
+    χαρὰ: left out, as only the student has it
+
+    11:5: left out, as only the student has it
+
+    Total: 0 of 3 links agree (2 sentences left out)
+
+    """
+  expect run_tool("compare -r rules teacher student", hers, [("student", theirs)])
+    == CommandResult { exit_code: 1, stdout }
+}
+
 test "a label may have combining marks, and is the same decomposed" with scenarios {
   rules_text = "{example_rules}\nclause Sätzchen led by :Prädikat"
   hers = """
