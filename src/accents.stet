@@ -37,11 +37,11 @@ fn lacks_breathing(first: Char, later: Str) -> Bool {
 
 // A smooth breathing that ends a word with a consonant is the apostrophe of an elision, as in δἰ.
 // This drops it from a word that's decomposed and has no punctuation.
-pub fn drop_elision(letters: Str) -> Text {
-  if not letters.chars.any(c => is_greek_letter(c) and not is_vowel(c)) { return letters }
+pub fn drop_elision(word: Str) -> Text {
+  if not word.chars.any(c => is_greek_letter(c) and not is_vowel(c)) { return word }
 
   // Decomposing puts an iota subscript last, even if the breathing was typed after it.
-  (unsubscripted, subscript) = unicode.split_suffix_where(letters, c => c == iota_subscript)
+  (unsubscripted, subscript) = unicode.split_suffix_where(word, c => c == iota_subscript)
   "{unicode.split_suffix_where(unsubscripted, c => c == smooth).0}{subscript}"
 }
 

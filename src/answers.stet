@@ -9,7 +9,7 @@ import ./words { Word }
 pub data Name { title: Text?, text: List<Text> }
 
 pub fn name_of(entry: Entry) -> Name {
-  Name { title: entry.title.map(title => title_key(title)), text: text_key(entry.words) }
+  Name { title: entry.title.map(title => title_key(title)), text: sentence_key(entry.words) }
 }
 
 // As with words, case and how accents are encoded don't count.
@@ -17,8 +17,9 @@ fn title_key(title: Str) -> Text {
   unicode.name_key(title.words().map(word => accents.attach_leading(word)).join(" "))
 }
 
-fn text_key(words: [Word]) -> List<Text> {
-  words.filter_map(word => if word.origin == :written { some(word.text_key()) } else { none })
+// A sentence's text is its written words.
+fn sentence_key(words: [Word]) -> List<Text> {
+  words.filter_map(word => if word.origin == :written { some(word.written_key()) } else { none })
 }
 
 // What two sentences have to share to be paired.

@@ -125,7 +125,7 @@ fn Pairs.count_agreeing(self, teacher: Analysis, student: Analysis) -> Int {
   count
 }
 
-// The two have the same word at each position, but for what a text key leaves out.
+// The two have the same word at each position, but for what a written key leaves out.
 spec fn is_same_text(teacher: [Word], student: [Word]) -> Bool {
   has_words_of(teacher, student) and has_words_of(student, teacher)
 }
@@ -135,7 +135,7 @@ spec fn has_words_of(words: [Word], others: [Word]) -> Bool {
     other.origin == :supplied or any word in words {
       word.origin == :written
         and word.number == other.number
-        and word.text_key() == other.text_key()
+        and word.written_key() == other.written_key()
     }
   }
 }
@@ -158,13 +158,14 @@ fn pair_written(teacher: [Word], student: [Word]) -> Pairs {
 fn check_same_text(teacher: [Word], hers: [Size], student: [Word], theirs: [Size]) {
   proved require lists_written(teacher, hers) and lists_written(student, theirs)
   claim succeeds
-    == (hers.size == theirs.size
-      and every at, word in hers { teacher[word].text_key() == student[theirs[at]].text_key() })
+    == (hers.size == theirs.size and every at, word in hers {
+      teacher[word].written_key() == student[theirs[at]].written_key()
+    })
 
   for at in 0..max(hers.size, theirs.size) {
     if at < hers.size
         and at < theirs.size
-        and teacher[hers[at]].text_key() == student[theirs[at]].text_key() {
+        and teacher[hers[at]].written_key() == student[theirs[at]].written_key() {
       continue
     }
 

@@ -10,7 +10,7 @@ import ./words { Word }
 pub fn find_listed(words: [Word], rules: Rules) -> List<Bool> {
   claim result.size == words.size
   claim every at, word in words {
-    result[at] == (word.origin == :written and rules.postpositives.has(word.text_key()))
+    result[at] == (word.origin == :written and rules.postpositives.has(word.written_key()))
   }
 
   words.map(word => rules.lists(word))

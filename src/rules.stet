@@ -20,7 +20,7 @@ pub data Rule {
 
 pub data Rules {
   by_kind: Map<Text, Rule>,
-  postpositives: Set<Text>,  // the text key of each listed word
+  postpositives: Set<Text>,  // the written key of each listed word
 }
 
 pub data BadRule { line: Int, message: Text }
@@ -31,7 +31,9 @@ pub fn Rules.is_clause(self, kind: Str) -> Bool {
 
 // A supplied word is never listed, or its spelling would decide its link and so a student's score.
 pub fn Rules.lists(self, word: Word) -> Bool {
-  word.origin == :written and not @postpositives.is_empty() and @postpositives.has(word.text_key())
+  word.origin == :written
+    and not @postpositives.is_empty()
+    and @postpositives.has(word.written_key())
 }
 
 pub fn parse(text: Str) -> Rules {
@@ -70,7 +72,7 @@ fn parse_entry(entry: Str, line: Int) -> Text {
   [sentence] = sentences else fail malformed
   [word] = sentence.words else fail malformed
   if sentence.brackets.size > 1 { fail malformed }
-  word.text_key()
+  word.written_key()
 }
 
 fn parse_rule(parts: [Str], line: Int) -> (Text, Rule) {

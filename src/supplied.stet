@@ -65,7 +65,7 @@ fn unspelled(found: Analysis) -> Side {
 }
 
 fn supplied_keys(words: [Word]) -> List<Text> {
-  words.map(word => if word.origin == :supplied { word.key() } else { "" })
+  words.map(word => if word.origin == :supplied { word.supplied_key() } else { "" })
 }
 
 fn unpaired(counterparts: [Size?]) -> List<Size> {

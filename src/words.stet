@@ -73,25 +73,25 @@ pub fn Word.shown(self) -> Text {
   }
 }
 
-// Two people's copies of a word have the same key even if they differ in punctuation, in case or in
-// how their keyboards encode an accent. The accents themselves count.
-pub fn Word.key(self) -> Text { unicode.name_key(@unpunctuated()) }
+// Two supplied words are spelled alike if they have the same key. It leaves out punctuation, case
+// and how a keyboard encodes an accent. The accents themselves count.
+pub fn Word.supplied_key(self) -> Text { unicode.name_key(@unpunctuated()) }
 
-// The key of a written word, which editions also vary in two more ways. A grave counts as the acute
-// that it stands for, so δὲ has the key of δέ, and an elision counts as punctuation however it's
-// typed.
-pub fn Word.text_key(self) -> Text {
+// Two written words are spelled alike if they have the same key. It leaves out all that a supplied
+// word's does, and two more ways in which editions vary. A grave counts as the acute that it stands
+// for, so δὲ has the key of δέ, and an elision counts as punctuation however it's typed.
+pub fn Word.written_key(self) -> Text {
   unicode.name_key(accents.drop_elision(@unpunctuated()).replace("\u{300}", "\u{301}"))
 }
 
 // Returns the word decomposed, with no punctuation.
 fn Word.unpunctuated(self) -> Text {
-  var letters = ""
+  var kept = ""
   for c in accents.attach_leading(@spelling).chars {
-    if not is_punctuation(c) { letters.push_char(c) }
+    if not is_punctuation(c) { kept.push_char(c) }
   }
 
-  letters
+  kept
 }
 
 // Unicode counts U+02BC as a letter, but Greek editions use it for the apostrophe of elision.

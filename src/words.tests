@@ -1,4 +1,8 @@
-fn key_of(spelling: Str) -> Text { Word { origin: :written, number: 1, spelling }.key() }
+// The key by which a word of that origin is compared.
+fn Origin.key(self, spelling: Str) -> Text {
+  word = Word { origin: self, number: 1, spelling }
+  if self == :written { word.written_key() } else { word.supplied_key() }
+}
 
 test "a supplied word is marked, and doesn't move the written ones" {
   words = number([
@@ -12,20 +16,30 @@ test "a supplied word is marked, and doesn't move the written ones" {
 }
 
 test "a key ignores punctuation, case and how an accent is encoded" {
-  expect key_of("«Λόγος,") == key_of("λόγος")
-  expect key_of("λ\u{1f79}γος") == key_of("λ\u{3cc}γος")
-  expect key_of("λο\u{301}γος") == key_of("λ\u{3cc}γος")
-  expect key_of("δι\u{2bc}") == key_of("δι\u{2019}") and key_of("δι\u{1fbd}") == key_of("δι'")
+  origin = each(Origin.all)
+  expect origin.key("«Λόγος,") == origin.key("λόγος")
+  expect origin.key("λ\u{1f79}γος") == origin.key("λ\u{3cc}γος")
+  expect origin.key("λο\u{301}γος") == origin.key("λ\u{3cc}γος")
+  expect origin.key("δι\u{2bc}") == origin.key("δι\u{2019}")
+    and origin.key("δι\u{1fbd}") == origin.key("δι'")
 }
 
 test "a key keeps accents and breathings" {
-  expect key_of("τίς") != key_of("τις")
-  expect key_of("αὑτοῦ") != key_of("αὐτοῦ")
+  origin = each(Origin.all)
+  expect origin.key("τίς") != origin.key("τις")
+  expect origin.key("αὑτοῦ") != origin.key("αὐτοῦ")
+}
+
+test "a grave matches an acute, and a last breathing an apostrophe, only in a written word" {
+  origin = each(Origin.all)
+  (one, other) = each(("δὲ", "δέ"), ("δἰ", "δι’"))
+  expect (origin.key(one) == origin.key(other)) == (origin == :written)
 }
 
 test "a breathing that's typed before a capital is the capital's" {
-  expect key_of("\u{1fbf}Ιησοῦς") == key_of("Ἰησοῦς")
-  expect key_of("\u{1ffe}Η") != key_of("\u{1fbf}Η")
+  origin = each(Origin.all)
+  expect origin.key("\u{1fbf}Ιησοῦς") == origin.key("Ἰησοῦς")
+  expect origin.key("\u{1ffe}Η") != origin.key("\u{1fbf}Η")
 }
 
 // The signs that stand before a capital, and the accents that they stand for.
@@ -46,16 +60,24 @@ table Sign          | typed: Str         | accents: Str {
 }
 
 test "two spellings have one key just when their accents are the same, however they're encoded" {
-  (sign, other) = (each(Sign.all), each(Sign.all))
+  (origin, sign, other) = (each(Origin.all), each(Sign.all), each(Sign.all))
   letter = each("Α", "Ε", "Η", "Ι", "Ο", "Υ", "Ω", "Ρ", "ῌ", "ο")
   apart = "«{sign.typed}{letter}ς,"
   joined = unicode.nfc("{letter}{other.accents}ς")
+  is_same = if origin == :written {
+    sign.accents.replace("\u{300}", "\u{301}") == other.accents.replace("\u{300}", "\u{301}")
+  } else {
+    sign.accents == other.accents
+  }
+
   for spelling in [apart, unicode.nfc(apart), unicode.nfd(apart)] {
-    expect (key_of(spelling) == key_of(joined)) == (sign.accents == other.accents)
+    expect (origin.key(spelling) == origin.key(joined)) == is_same
   }
 }
 
 test "a breathing's sign is punctuation where it marks an elision or a quotation" {
-  expect key_of("ἀπ\u{1fbf}") == key_of("ἀπ’") and key_of("\u{1fbf}γώ") == key_of("’γώ")
-  expect key_of("\u{1ffe}αὐτός\u{1fbf}") == key_of("αὐτός")
+  origin = each(Origin.all)
+  expect origin.key("ἀπ\u{1fbf}") == origin.key("ἀπ’")
+    and origin.key("\u{1fbf}γώ") == origin.key("’γώ")
+  expect origin.key("\u{1ffe}αὐτός\u{1fbf}") == origin.key("αὐτός")
 }
