@@ -3,8 +3,8 @@ import scan
 import unicode
 import ./labels { Label, is_name }
 import ./typed_words {
-  Token, after_label, after_line, after_word, bare, bare_words, begins_title, chars_of, letters,
-  parted, text_ends_at, tokens, tokens_of_file, written_text,
+  Token, after_label, after_line, after_word, bare, bare_words, begins_title, chars_of,
+  without_marks, parted, text_ends_at, tokens, tokens_of_file, written_text,
 }
 import ./words { Typed, Word, is_letter, is_mark }
 
@@ -26,12 +26,13 @@ pub type Sentence {
   claim words.are_numbered(@words)
   claim are_nested(@brackets)
   // Marks never take a position, wherever they're typed and however they're encoded.
-  claim every word in @words { word.origin == :supplied or has_letters(word.spelling) }
+  claim every word in @words { word.origin == :supplied or is_word(word.spelling) }
 
-spec fn has_letters(spelling: Str) -> Bool { letters(chars_of(spelling)).size > 0 }
+// A word needs more than marks, but a number such as 16 is one.
+spec fn is_word(spelling: Str) -> Bool { without_marks(chars_of(spelling)).size > 0 }
 
 spec fn are_words(typed: [Typed]) -> Bool {
-  every word in typed { word.origin == :supplied or has_letters(word.spelling) }
+  every word in typed { word.origin == :supplied or is_word(word.spelling) }
 }
 
 // The first bracket holds the whole sentence, and each other one stands in an earlier one.
@@ -62,7 +63,7 @@ pub fn parse(text: Str) -> List<Sentence> {
   var input = scan.new(text), sentences = List<Sentence>()
   var opening = ""  // the marks that have been read and belong to the next sentence
   loop {
-    invariant letters(chars_of(opening)).size == 0
+    invariant without_marks(chars_of(opening)).size == 0
     invariant opening.is_empty() or ahead(input).first() == '['
     invariant accounts_for(
       all_words(sentences),
@@ -225,14 +226,14 @@ fn read_title(edit input: scan.Scanner) -> Text {
 // Reads the run of marks that stands here, outside any sentence. It may be empty.
 fn read_outer_marks(edit input: scan.Scanner) -> Text {
   claim if succeeds {
-    letters(chars_of(result)).size == 0
+    without_marks(chars_of(result)).size == 0
       and accounts_for([], chars_of(result), tokens(ahead(input), 0), tokens(ahead(old input), 0))
   }
 
   start = input.offset()
   var marks = ""
   while input.peek() is some(c) and not ends_token(c) and c != '#' and not is_at_title(input) {
-    invariant letters(chars_of(marks)).size == 0
+    invariant without_marks(chars_of(marks)).size == 0
     invariant accounts_for(
       [],
       chars_of(marks),
@@ -254,9 +255,10 @@ fn read_outer_marks(edit input: scan.Scanner) -> Text {
 // Reads a sentence and the marks that touch its end. `opening` has the marks that came before it,
 // and is left with those that belong to the next one.
 fn read_sentence(edit input: scan.Scanner, title: Text?, edit opening: Text) -> Sentence {
-  proved require ahead(input).first() == '[' and letters(chars_of(opening)).size == 0
+  proved require ahead(input).first() == '[' and without_marks(chars_of(opening)).size == 0
   claim if succeeds {
-    letters(chars_of(opening)).size == 0 and (opening.is_empty() or ahead(input).first() == '[')
+    without_marks(chars_of(opening)).size == 0
+      and (opening.is_empty() or ahead(input).first() == '[')
   }
 
   spec whole =
@@ -308,7 +310,7 @@ fn read_closing_marks(edit input: scan.Scanner, edit typed: List<Typed>, last: S
   proved require is_last_written(typed, last) and are_words(typed)
   claim typed.size == old typed.size and are_words(typed)
   claim if succeeds {
-    letters(chars_of(result)).size == 0 and (result.is_empty() or ahead(input).first() == '[')
+    without_marks(chars_of(result)).size == 0 and (result.is_empty() or ahead(input).first() == '[')
   }
 
   claim if succeeds {
@@ -474,7 +476,7 @@ fn opens(mark: Char, leans: Leaning) -> Bool {
   unicode.category(mark) is :open_punctuation | :initial_punctuation
 }
 
-// The words of a sentence so far. Punctuation that stands alone isn't a word, so it joins the
+// The words of a sentence so far. A mark that stands alone isn't a word, so it joins the
 // written word before it, or waits for the next one if it opens something.
 type Draft {
   words: List<Typed> = [],
@@ -492,7 +494,7 @@ spec fn is_last_written(typed: [Typed], last: Int) -> Bool {
 }
 
 spec fn Draft.is_sound(self) -> Bool {
-  letters(chars_of(@waiting)).size == 0
+  without_marks(chars_of(@waiting)).size == 0
     and are_words(@words)
     and if @last_written is some(last) { is_last_written(@words, last) } else { true }
 }
@@ -563,14 +565,12 @@ fn Draft.add(edit self, take word: Typed, holder: Size, leans: Leaning) {
     == bare_words(typed_tokens(old @words)) + bare(token_of(old word))
 
   // A written word stays whole, so no accent is parted from its letter.
-  claim if old word.origin == :written and has_letters(old word.spelling) {
+  claim if old word.origin == :written and is_word(old word.spelling) {
     @words == old @words + [Typed { origin: :written, spelling: old @waiting + old word.spelling }]
   }
 
   if word.origin == :written {
-    if word.spelling.char_list().all(c => is_mark(c)) {
-      return @add_punctuation(word.spelling, leans)
-    }
+    if word.spelling.char_list().all(c => is_mark(c)) { return @add_marks(word.spelling, leans) }
 
     word.spelling = replace(edit @waiting, "") + word.spelling
     @last_written = @words.size
@@ -580,8 +580,8 @@ fn Draft.add(edit self, take word: Typed, holder: Size, leans: Leaning) {
   @holders.push(holder)
 }
 
-fn Draft.add_punctuation(edit self, marks: Str, leans: Leaning) {
-  proved require @is_sound() and letters(chars_of(marks)).size == 0
+fn Draft.add_marks(edit self, marks: Str, leans: Leaning) {
+  proved require @is_sound() and without_marks(chars_of(marks)).size == 0
   claim @is_sound() and @words.size == old @words.size and @holders == old @holders
   claim written_text(typed_tokens(@words)) + chars_of(@waiting)
     == written_text(typed_tokens(old @words)) + chars_of(old @waiting) + chars_of(marks)
@@ -596,9 +596,9 @@ fn Draft.add_punctuation(edit self, marks: Str, leans: Leaning) {
   }
 }
 
-// Adds punctuation to the end of the last written word.
+// Adds marks to the end of the last written word.
 fn attach(edit typed: List<Typed>, last: Size, marks: Str) {
-  proved require is_last_written(typed, last) and letters(chars_of(marks)).size == 0
+  proved require is_last_written(typed, last) and without_marks(chars_of(marks)).size == 0
   claim typed.size == old typed.size and is_last_written(typed, last)
   claim if are_words(old typed) { are_words(typed) }
   claim written_text(typed_tokens(typed)) == written_text(typed_tokens(old typed)) + chars_of(marks)

@@ -2,7 +2,7 @@
 // nothing with the reader but what a letter and a mark are.
 import ./words { Origin, is_letter, is_mark }
 
-// A word as it stands in the file, or punctuation that stands alone.
+// A word as it stands in the file, or a run of marks that stands alone.
 pub spec data Token { origin: Origin, chars: List<Char> }
 
 pub spec fn chars_of(text: Str) -> [Char] { text.chars.remaining() }
@@ -93,15 +93,15 @@ pub spec fn written_text(typed: [Token]) -> [Char] {
   typed.flat_map(token => if token.origin == :written { token.chars } else { [] })
 }
 
-pub spec fn letters(chars: [Char]) -> [Char] { chars.filter(c => not is_mark(c)) }
+pub spec fn without_marks(chars: [Char]) -> [Char] { chars.filter(c => not is_mark(c)) }
 
 // The words, with the written ones' marks left out, since those may join a neighbor.
 pub spec fn bare_words(typed: [Token]) -> [Token] { typed.flat_map(token => bare(token)) }
 
 pub spec fn bare(token: Token) -> [Token] {
   if token.origin == :supplied { return [token] }
-  if letters(token.chars).size == 0 { return [] }
-  [Token { origin: :written, chars: letters(token.chars) }]
+  if without_marks(token.chars).size == 0 { return [] }
+  [Token { origin: :written, chars: without_marks(token.chars) }]
 }
 
 pub proof fn text_ends_at(typed: [Token], last: Int) {
