@@ -14,8 +14,6 @@ import ./words { Word }
 pub data Function {
   label: Label,  // of the largest phrase that the word leads, whose role may be a member's
   part: Part,    // that phrase's, in the one around it
-  leads_clause: Bool = false,
-  is_among_clauses: Bool,  // that phrase is a conjunct in a coordination of clauses
 }
 
 pub fn Function.is_conjunct(self) -> Bool { @part == :conjunct }
@@ -28,13 +26,21 @@ pub fn Function.text(self) -> Text {
   }
 }
 
+// What the rules make of a word or a phrase, beyond its links.
+pub data Constituent {
+  has_clause_rule: Bool,
+  conjunct_of: Size?,  // the coordination in which it's a conjunct
+}
+
 pub type Analysis {
   pub readonly words: List<Word>,
   pub readonly tree: Tree,
-  pub readonly functions: List<Function>,
+  pub readonly functions: List<Function>,        // for each word
+  pub readonly constituents: List<Constituent>,  // for each of the tree's nodes
 }
   claim @tree.heads.size == @words.size and @functions.size == @words.size
   claim words.are_numbered(@words)
+  claim has_tops(@tree) and @constituents.size == @tree.leaders.size
 
 // Fails with a phrases.Refusal that has every phrase for which the rules can't choose.
 pub fn analyze(sentence: Sentence, rules: Rules) -> Analysis {
@@ -56,6 +62,7 @@ pub fn analyze(sentence: Sentence, rules: Rules) -> Analysis {
     listed = postpositives.find_listed(sentence.words, rules)
     follows_rules(listed, nodes, standings, rules, result.tree)
       and are_functions(nodes, standings, rules, result.tree, result.functions)
+      and are_constituents(nodes, sentence.words.size, standings, rules, result.constituents)
   }
 
   nodes = phrases.join(sentence).nodes
@@ -63,7 +70,8 @@ pub fn analyze(sentence: Sentence, rules: Rules) -> Analysis {
   listed = postpositives.find_listed(sentence.words, rules)
   linked = link_words(sentence.words, listed, nodes, standings, rules)
   functions = find_functions(nodes, standings, rules, linked)
-  Analysis { words: sentence.words, tree: linked, functions }
+  constituents = find_constituents(nodes, sentence.words.size, standings, rules)
+  Analysis { words: sentence.words, tree: linked, functions, constituents }
 }
 
 fn link_words(
@@ -116,22 +124,6 @@ spec fn are_functions(
     functions[word].label.kind == nodes[top].label.kind
       and functions[word].label.role == role_of(nodes, rules, linked, top)
       and functions[word].part == standings[top].part
-      and functions[word].leads_clause
-        == leads_clause_before(nodes, rules, linked, word, nodes.size)
-  }
-}
-
-spec fn leads_clause_before(
-  nodes: [Node],
-  rules: Rules,
-  linked: Tree,
-  word: Int,
-  end: Int,
-) -> Bool {
-  any at in linked.heads.size..end {
-    linked.leaders[at] == word
-      and rules.by_kind.get(nodes[at].label.kind) is some(rule)
-      and rule.form == :clause
   }
 }
 
@@ -146,46 +138,10 @@ fn find_functions(
   claim are_functions(nodes, standings, rules, linked, result)
 
   roles = find_roles(nodes, rules, linked)
-  joins_clauses = find_clause_coordinations(nodes, standings, rules, linked)
-  var functions = linked.tops.map(top => Function {
+  linked.tops.map(top => Function {
     label: Label { kind: nodes[top].label.kind, role: roles[top] },
     part: standings[top].part,
-    is_among_clauses: standings[top].part == :conjunct
-      and nodes[top].parent is some(phrase)
-      and joins_clauses[phrase],
   })
-
-  for at in functions.size..nodes.size {
-    invariant every word, top in linked.tops {
-      functions[word].label == Label { kind: nodes[top].label.kind, role: roles[top] }
-        and functions[word].part == standings[top].part
-        and functions[word].leads_clause == leads_clause_before(nodes, rules, linked, word, at)
-    }
-
-    if rules.is_clause(nodes[at].label.kind) { functions[linked.leaders[at]].leads_clause = true }
-  }
-
-  functions
-}
-
-// Says of each node whether it's a coordination of clauses. It is if any of its conjuncts is a
-// clause or another such coordination, or is led by one.
-fn find_clause_coordinations(
-  nodes: [Node],
-  standings: [Standing],
-  rules: Rules,
-  linked: Tree,
-) -> List<Bool> {
-  var joins_clauses = List.filled(nodes.size, false), is_clause = List.filled(nodes.size, false)
-  for at in linked.heads.size..nodes.size {
-    node = nodes[at]
-    joins_clauses[at] =
-      node.members.any(member => standings[member].part == :conjunct and is_clause[member])
-    is_clause[at] =
-      rules.is_clause(node.label.kind) or joins_clauses[at] or is_clause[linked.leads[at]]
-  }
-
-  joins_clauses
 }
 
 // Returns each node's role. The leaders are chosen by now, so the rules never see one that's taken
@@ -215,6 +171,35 @@ fn find_roles(nodes: [Node], rules: Rules, linked: Tree) -> List<Text?> {
 fn takes_role(kind: Str, role: Str, rules: Rules) -> Bool {
   rule = rules.by_kind.get(kind) else return true
   rule.form == :phrase and not rule.choices.any(choice => choice.pattern.role == role)
+}
+
+spec fn are_constituents(
+  nodes: [Node],
+  word_count: Int,
+  standings: [Standing],
+  rules: Rules,
+  constituents: [Constituent],
+) -> Bool {
+  constituents.size == nodes.size and every at, node in nodes {
+    constituents[at].has_clause_rule == (at >= word_count and meaning.is_clause(node, rules))
+      and constituents[at].conjunct_of
+        == if standings[at].part == :conjunct { node.parent } else { none }
+  }
+}
+
+fn find_constituents(
+  nodes: [Node],
+  word_count: Size,
+  standings: [Standing],
+  rules: Rules,
+) -> List<Constituent> {
+  proved require standings.size == nodes.size
+  claim are_constituents(nodes, word_count, standings, rules, result)
+
+  List.filled_by(nodes.size, at => Constituent {
+    has_clause_rule: at >= word_count and rules.is_clause(nodes[at].label.kind),
+    conjunct_of: if standings[at].part == :conjunct { nodes[at].parent } else { none },
+  })
 }
 
 // Returns the leading member of each node.

@@ -249,6 +249,7 @@ test "listing words changes no unlisted word's link, and no word's role" (
   before = analyzed(model.brackets(true), Model { ..model, listing: :nothing }.rules())
   after = analyzed(model.brackets(true), model.rules())
   expect after.functions == before.functions
+  expect after.constituents == before.constituents and after.tree.leaders == before.tree.leaders
   for word, head in after.tree.heads {
     expect model.is_listed(word) or head == before.tree.heads[word]
   }

@@ -78,12 +78,12 @@ fn frame(spelled: Str, depth: Size, resumes: Bool, is_interrupted: Bool) -> Text
 fn find_places(found: Analysis, detail: Detail) -> List<Place> {
   claim result.size == found.words.size
 
-  is_clause = find_clauses(found)
+  leads_clause = find_clause_leaders(found)
   var places = List.filled(found.words.size, Place { block: found.tree.root, depth: 0 })
   for word in found.tree.heads_first() {
     head = found.tree.heads[word] else continue
     above = places[head]
-    if is_clause[word] or (detail == :phrases and is_clause[head]) {
+    if leads_clause[word] or (detail == :phrases and leads_clause[head]) {
       is_parallel = found.functions[word].is_conjunct()
       places[word] = Place {
         block: word,
@@ -97,18 +97,63 @@ fn find_places(found: Analysis, detail: Detail) -> List<Place> {
   places
 }
 
-// In a coordination of clauses every conjunct counts as a clause. So does whatever leads it, even a
-// conjunction, so that the conjuncts line up with it.
-fn find_clauses(found: Analysis) -> List<Bool> {
-  var is_clause = found.functions.map(function => function.leads_clause)
-  for word, function in found.functions {
-    if function.is_among_clauses and found.tree.heads[word] is some(head) {
-      is_clause[word] = true
-      is_clause[head] = true
+// Says of each word whether it leads something that the outline counts as a clause. That is a
+// phrase with a `clause` rule, or a coordination in which a conjunct is a clause or is led by one.
+// Such a coordination's other conjuncts count too, so that they all line up.
+fn find_clause_leaders(found: Analysis) -> List<Bool> {
+  claim result.size == found.words.size
+
+  // Every clause of the rules counts, and nothing else does but a coordination or a conjunct.
+  claim every node, leader in found.tree.leaders {
+    if found.constituents[node].has_clause_rule { result[leader] }
+  }
+
+  claim every word, counts in result {
+    if counts { may_lead_clause(found, word) }
+  }
+
+  var leads_clause = List.filled(found.words.size, false)
+  var joins_clauses = List.filled(found.constituents.size, false)
+
+  // A node comes after all that it contains, so its members are decided by the time it's reached.
+  for node, constituent in found.constituents {
+    invariant every done, counts in leads_clause {
+      if counts { may_lead_clause(found, done) }
+    }
+
+    invariant every coordination, joins in joins_clauses {
+      if joins {
+        any inner in found.constituents { inner.conjunct_of == coordination }
+      }
+    }
+
+    leader = found.tree.leaders[node]
+    if constituent.has_clause_rule or joins_clauses[node] { leads_clause[leader] = true }
+    if leads_clause[leader] and constituent.conjunct_of is some(coordination) {
+      joins_clauses[coordination] = true
     }
   }
 
-  is_clause
+  for word, top in found.tree.tops {
+    invariant every done, counts in leads_clause {
+      if counts { may_lead_clause(found, done) }
+    }
+
+    if found.constituents[top].conjunct_of is some(coordination) and joins_clauses[coordination] {
+      leads_clause[word] = true
+    }
+  }
+
+  leads_clause
+}
+
+// The word leads a phrase with a `clause` rule, a conjunct or a coordination.
+spec fn may_lead_clause(found: Analysis, word: Int) -> Bool {
+  any node, constituent in found.constituents {
+    (found.tree.leaders[node] == word and constituent.has_clause_rule)
+      or (constituent.conjunct_of is some(coordination)
+        and (found.tree.leaders[node] == word or found.tree.leaders.get(coordination) == word))
+  }
 }
 
 // The lines have the first `count` words, each once and in order.

@@ -40,7 +40,7 @@ pub fn hang_on_clauses(
   if not listed.has(true) { return }
 
   loose = find_loose(listed, nodes, standings, leads, rules)
-  clauses = find_clauses(nodes, rules)
+  clauses = find_clauses_around(nodes, rules)
   for at in 0..hosts.size {
     if loose[at] and clauses[at] is some(clause) { hosts[at] = clause }
   }
@@ -101,7 +101,7 @@ fn find_loose(
 }
 
 // Returns the smallest clause around each node.
-fn find_clauses(nodes: [Node], rules: Rules) -> List<Size?> {
+fn find_clauses_around(nodes: [Node], rules: Rules) -> List<Size?> {
   proved require every at, node in nodes {
     if node.parent is some(parent) { at < parent < nodes.size }
   }
