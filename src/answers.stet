@@ -2,7 +2,7 @@
 import unicode
 import ./accents
 import ./document { Entry }
-import ./pairing { Pairs }
+import ./pairs { Pairs }
 import ./words { Word }
 
 // What a sentence is known by. Two copies have the same title and text however they're typed.

@@ -2,7 +2,8 @@
 import ./analysis { Analysis }
 import ./columns
 import ./links
-import ./pairing { Pairs, agreeing_links, has_same_link }
+import ./pairing { agreeing_links, has_same_link }
+import ./pairs { Pairs }
 
 // The links are the teacher's, and one for each word that only the student supplies.
 pub data Score { agreed: Int = 0, links: Int = 0, other_roles: Int = 0 }
@@ -51,7 +52,7 @@ fn judge(teacher: Analysis, student: Analysis, pairs: Pairs, word: Size) -> Verd
   }
 
   theirs = pairs.to_student[word] else return :not_supplied
-  if not pairs.agrees(teacher, student, word) { return :other_link }
+  if not pairing.agrees(teacher, student, pairs, word) { return :other_link }
 
   (wanted, given) = (teacher.functions[word], student.functions[theirs])
   if wanted.label.role is none or wanted.label.role == given.label.role {

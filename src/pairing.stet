@@ -4,35 +4,11 @@ part searching, supplied
 
 import ./analysis { Analysis }
 import ./likeness { Free, Side, trait_count }
+import ./pairs { Pairs }
 import ./words { Word, are_numbered }
 
 // The first position at which the two texts differ, and the word that each has there.
 pub data OtherText { position: Size, teacher: Text?, student: Text? }
-
-pub type Pairs { pub readonly to_student: List<Size?>, pub readonly to_teacher: List<Size?> }
-  // No word or sentence has two counterparts.
-  claim every hers, paired in @to_student {
-    if paired is some(theirs) { theirs < @to_teacher.size and @to_teacher[theirs] == hers }
-  }
-  claim every theirs, paired in @to_teacher {
-    if paired is some(hers) { hers < @to_student.size and @to_student[hers] == theirs }
-  }
-
-pub fn Pairs.new(her_count: Size, their_count: Size) -> Pairs {
-  Pairs {
-    to_student: List<Size?>.filled(her_count, none),
-    to_teacher: List<Size?>.filled(their_count, none),
-  }
-}
-
-// Pairs the two if both are free, and says whether it did.
-pub fn Pairs.add(edit self, hers: Size, theirs: Size) -> Bool {
-  if @to_student[hers] is not none or @to_teacher[theirs] is not none { return false }
-
-  @to_student[hers] = theirs
-  @to_teacher[theirs] = hers
-  true
-}
 
 // The student has the same word depend on the same word, and agrees on whether it's a conjunct.
 pub spec fn has_same_link(teacher: Analysis, student: Analysis, pairs: Pairs, word: Int) -> Bool {
@@ -48,13 +24,14 @@ pub spec fn agreeing_links(teacher: Analysis, student: Analysis, pairs: Pairs) -
   range_list(0, teacher.words.size).count(word => has_same_link(teacher, student, pairs, word))
 }
 
-pub fn Pairs.agrees(self, teacher: Analysis, student: Analysis, word: Size) -> Bool {
-  proved require @to_student.size == teacher.words.size and @to_teacher.size == student.words.size
-  claim result == has_same_link(teacher, student, self, word)
+pub fn agrees(teacher: Analysis, student: Analysis, pairs: Pairs, word: Size) -> Bool {
+  proved require pairs.to_student.size == teacher.words.size
+    and pairs.to_teacher.size == student.words.size
+  claim result == has_same_link(teacher, student, pairs, word)
 
-  theirs = @to_student[word] else return false
+  theirs = pairs.to_student[word] else return false
   has_same_head = match (teacher.tree.heads[word], student.tree.heads[theirs]) {
-    (some(her_head), some(their_head)) => @to_student[her_head] == their_head
+    (some(her_head), some(their_head)) => pairs.to_student[her_head] == their_head
     (none, none) => true
     else => false
   }
@@ -72,13 +49,6 @@ spec fn pairs_by_position(words: [Word], others: [Word], counterparts: [Size?]) 
         and others[other].number == word.number
     }
   }
-}
-
-// No pair has been undone.
-pub spec fn Pairs.keeps(self, earlier: Pairs) -> Bool {
-  @to_student.size == earlier.to_student.size
-    and @to_teacher.size == earlier.to_teacher.size
-    and every hers, paired in earlier.to_student { paired is none or @to_student[hers] == paired }
 }
 
 pub fn pair(teacher: Analysis, student: Analysis) -> Pairs {
@@ -106,20 +76,21 @@ pub fn pair(teacher: Analysis, student: Analysis) -> Pairs {
   // Spelling makes the differences easier to read. It isn't meant to change the count, and the
   // tests expect that it never does, but if it did the count would come first.
   spelled = pair_by_links_and_spelling(written, teacher, student)
-  if spelled.count_agreeing(teacher, student) == blind.count_agreeing(teacher, student) {
+  if count_agreeing(teacher, student, spelled) == count_agreeing(teacher, student, blind) {
     spelled
   } else {
     blind
   }
 }
 
-fn Pairs.count_agreeing(self, teacher: Analysis, student: Analysis) -> Int {
-  proved require @to_student.size == teacher.words.size and @to_teacher.size == student.words.size
-  claim result == agreeing_links(teacher, student, self)
+fn count_agreeing(teacher: Analysis, student: Analysis, pairs: Pairs) -> Int {
+  proved require pairs.to_student.size == teacher.words.size
+    and pairs.to_teacher.size == student.words.size
+  claim result == agreeing_links(teacher, student, pairs)
 
   var count = 0
   for word in 0..teacher.words.size {
-    if @agrees(teacher, student, word) { count += 1 }
+    if agrees(teacher, student, pairs, word) { count += 1 }
   }
 
   count

@@ -88,7 +88,7 @@ test "the pairing that uses spelling never has to be set aside" (
 
 fn estimated_agreement(hers: [Draw], theirs: [Draw]) -> Int {
   (teacher, student) = (analysis_of(hers), analysis_of(theirs))
-  estimated(teacher, student).count_agreeing(teacher, student)
+  count_agreeing(teacher, student, estimated(teacher, student))
 }
 
 test "the estimate gives a right answer full marks, and ignores where words are typed" (

@@ -11,9 +11,9 @@ pub fn is_searched_in_full(teacher: Analysis, student: Analysis) -> Bool {
     and student.words.count(word => word.origin == :supplied) <= max_searched
 }
 
-fn Pairs.has_few_free(self) -> Bool {
-  @to_student.count(paired => paired is none) <= max_searched
-    and @to_teacher.count(paired => paired is none) <= max_searched
+fn has_few_free(pairs: Pairs) -> Bool {
+  pairs.to_student.count(paired => paired is none) <= max_searched
+    and pairs.to_teacher.count(paired => paired is none) <= max_searched
 }
 
 // How well a pairing serves the student. An earlier field outweighs all the later ones.

@@ -6,8 +6,8 @@ fn pair_by_links(written: Pairs, teacher: Side, student: Side) -> Pairs {
   claim result.keeps(written)
 
   var pairs = written
-  if not pairs.has_few_free() { pair_undisputed(edit pairs, teacher, student) }
-  if not pairs.has_few_free() { return pair_by_estimate(written, teacher, student) }
+  if not has_few_free(pairs) { pair_undisputed(edit pairs, teacher, student) }
+  if not has_few_free(pairs) { return pair_by_estimate(written, teacher, student) }
 
   pair_by_search(edit pairs, teacher, student)
   pairs
@@ -121,10 +121,6 @@ fn pair_by_heads(edit pairs: Pairs, teacher: Side, student: Side) {
     their_strays.retain(word => pairs.to_teacher[word] is none and theirs.has_dependents(word))
     heads = pair_most_alike(edit pairs, hers, her_strays, theirs, their_strays)
   }
-}
-
-fn Pairs.has_free_on_both_sides(self) -> Bool {
-  @to_student.any(paired => paired is none) and @to_teacher.any(paired => paired is none)
 }
 
 // Pairs as many of the words as it can, the most alike first and then the tallest. Returns the
