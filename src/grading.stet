@@ -2,7 +2,7 @@
 import ./analysis { Analysis }
 import ./columns
 import ./links
-import ./pairing { agreeing_links, has_same_link }
+import ./pairing { agreeing_links, has_other_role, has_same_link, judge_word }
 import ./pairs { Pairs }
 
 // The links are the teacher's, and one for each word that only the student supplies.
@@ -25,49 +25,6 @@ pub fn Score.text(self) -> Text {
   }
 
   "{@agreed.with_commas()} of {@links.with_noun("link", "links")} {verb}{roles}"
-}
-
-type Verdict = right | other_role | other_link | not_supplied
-
-fn judge(teacher: Analysis, student: Analysis, pairs: Pairs, word: Size) -> Verdict {
-  require pairs.to_student.size == teacher.words.size
-    and pairs.to_teacher.size == student.words.size
-
-  // A link gets credit just when the student has the same word depend on the same word, and agrees
-  // on whether it's a conjunct. No kind of bracket comes into it.
-  claim (result is :right | :other_role)
-    == (pairs.to_student[word] is some(theirs)
-      and (teacher.functions[word].part == :conjunct)
-        == (student.functions[theirs].part == :conjunct)
-      and match student.tree.heads[theirs] {
-        some(head) => pairs.to_teacher[head] is some(hers) and teacher.tree.heads[word] == hers
-        none => word == teacher.tree.root
-      })
-
-  // A role is wrong only where the teacher gave one, and the student's isn't that one.
-  claim if result is :right | :other_role and pairs.to_student[word] is some(theirs) {
-    (result == :other_role)
-      == (teacher.functions[word].label.role is some(role)
-        and student.functions[theirs].label.role != role)
-  }
-
-  theirs = pairs.to_student[word] else return :not_supplied
-  if not pairing.agrees(teacher, student, pairs, word) { return :other_link }
-
-  (wanted, given) = (teacher.functions[word], student.functions[theirs])
-  if wanted.label.role is none or wanted.label.role == given.label.role {
-    :right
-  } else {
-    :other_role
-  }
-}
-
-// The teacher gave the word a role, and the student gave it the right link but not that role.
-spec fn has_other_role(teacher: Analysis, student: Analysis, pairs: Pairs, word: Int) -> Bool {
-  has_same_link(teacher, student, pairs, word)
-    and pairs.to_student[word] is some(theirs)
-    and teacher.functions[word].label.role is some(role)
-    and student.functions[theirs].label.role != role
 }
 
 spec fn is_wrong(teacher: Analysis, student: Analysis, pairs: Pairs, word: Int) -> Bool {
@@ -169,8 +126,8 @@ fn differences(teacher: Analysis, student: Analysis, pairs: Pairs) -> (Score, Li
       }
     }
 
-    verdict = judge(teacher, student, pairs, at)
-    if verdict is :right | :other_role { score.agreed += 1 }
+    verdict = judge_word(teacher, student, pairs, at)
+    if verdict.has_right_link() { score.agreed += 1 }
     if verdict == :other_role { score.other_roles += 1 }
     if verdict == :right { continue }
 
@@ -242,7 +199,7 @@ fn find_misses(teacher: Analysis, student: Analysis, pairs: Pairs) -> Map<Size, 
       misses.has(done) == (done < word and is_wrong(teacher, student, pairs, done))
     }
 
-    if judge(teacher, student, pairs, word) != :right {
+    if judge_word(teacher, student, pairs, word) != :right {
       misses[word] = answer_text(teacher, student, pairs, word)
     }
   }

@@ -1,9 +1,5 @@
 // Says how alike the supplied words are that have no counterpart yet, which are called free.
-import ./analysis { Function }
-import ./tree { Tree }
-
-// All that the pairing of supplied words sees of a sentence. Without keys, it sees no spelling.
-pub data Side { tree: read Tree, functions: [Function], keys: [Text]? }
+import ./judging { Side }
 
 // The free words of one sentence. Two have the same shape if the free words below them are linked
 // alike. A taller shape has a higher number, and the numbers don't depend on the words' order.

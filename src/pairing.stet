@@ -3,7 +3,8 @@
 part searching, supplied
 
 import ./analysis { Analysis }
-import ./likeness { Free, Side, trait_count }
+import ./judging { Side, Verdict, has_same_head, unspelled }
+import ./likeness { Free, trait_count }
 import ./pairs { Pairs }
 import ./words { Word, are_numbered }
 
@@ -20,23 +21,28 @@ pub spec fn has_same_link(teacher: Analysis, student: Analysis, pairs: Pairs, wo
     }
 }
 
+// The teacher gave the word a role, and the student gave it the right link but not that role.
+pub spec fn has_other_role(teacher: Analysis, student: Analysis, pairs: Pairs, word: Int) -> Bool {
+  has_same_link(teacher, student, pairs, word)
+    and pairs.to_student[word] is some(theirs)
+    and teacher.functions[word].label.role is some(role)
+    and student.functions[theirs].label.role != role
+}
+
 pub spec fn agreeing_links(teacher: Analysis, student: Analysis, pairs: Pairs) -> Int {
   range_list(0, teacher.words.size).count(word => has_same_link(teacher, student, pairs, word))
 }
 
-pub fn agrees(teacher: Analysis, student: Analysis, pairs: Pairs, word: Size) -> Bool {
+// Judges one of the teacher's words, once the pairing is settled.
+pub fn judge_word(teacher: Analysis, student: Analysis, pairs: Pairs, word: Size) -> Verdict {
   proved require pairs.to_student.size == teacher.words.size
     and pairs.to_teacher.size == student.words.size
-  claim result == has_same_link(teacher, student, pairs, word)
 
-  theirs = pairs.to_student[word] else return false
-  has_same_head = match (teacher.tree.heads[word], student.tree.heads[theirs]) {
-    (some(her_head), some(their_head)) => pairs.to_student[her_head] == their_head
-    (none, none) => true
-    else => false
-  }
+  // No kind of bracket comes into it.
+  claim (result is :right | :other_role) == has_same_link(teacher, student, pairs, word)
+  claim (result == :other_role) == has_other_role(teacher, student, pairs, word)
 
-  has_same_head and teacher.functions[word].is_conjunct() == student.functions[theirs].is_conjunct()
+  judging.judge(unspelled(teacher), unspelled(student), pairs.to_student, word)
 }
 
 // A written word's counterpart is the written word at the same position.
@@ -90,7 +96,7 @@ fn count_agreeing(teacher: Analysis, student: Analysis, pairs: Pairs) -> Int {
 
   var count = 0
   for word in 0..teacher.words.size {
-    if agrees(teacher, student, pairs, word) { count += 1 }
+    if judge_word(teacher, student, pairs, word).has_right_link() { count += 1 }
   }
 
   count

@@ -84,12 +84,9 @@ fn Search.keep_if_best(edit self) {
 fn Search.merit(self) -> Merit {
   var merit = Merit {}
   for word in @at_stake {
-    theirs = @trial[word] else continue
-    (wanted, given) = (@teacher.functions[word], @student.functions[theirs])
-    if not @has_same_head(word) or wanted.is_conjunct() != given.is_conjunct() { continue }
-
-    merit.agreed += 1
-    if wanted.label.role is none or wanted.label.role == given.label.role { merit.roles += 1 }
+    verdict = judging.judge(@teacher, @student, @trial, word)
+    if verdict.has_right_link() { merit.agreed += 1 }
+    if verdict == :right { merit.roles += 1 }
   }
 
   for word in @free {
@@ -104,17 +101,9 @@ fn Search.merit(self) -> Merit {
 // Two words stay paired only if they share a head, a dependent or a spelling.
 fn Search.counterpart(self, word: Size) -> Size? {
   theirs = try @trial[word]
-  is_linked_alike = @has_same_head(word) or @dependents[word].any(below => @has_same_head(below))
+  is_linked_alike = has_same_head(@teacher, @student, @trial, word)
+    or @dependents[word].any(below => has_same_head(@teacher, @student, @trial, below))
   if is_linked_alike or @is_spelled_alike(word, theirs) { theirs } else { none }
-}
-
-fn Search.has_same_head(self, word: Size) -> Bool {
-  theirs = @trial[word] else return false
-  match (@teacher.tree.heads[word], @student.tree.heads[theirs]) {
-    (some(her_head), some(their_head)) => @trial[her_head] == their_head
-    (none, none) => true
-    else => false
-  }
 }
 
 fn Search.is_spelled_alike(self, word: Size, theirs: Size) -> Bool {

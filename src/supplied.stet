@@ -60,10 +60,6 @@ fn pair_by_links_and_spelling(written: Pairs, teacher: Analysis, student: Analys
   pairs
 }
 
-fn unspelled(found: Analysis) -> Side {
-  Side { tree: found.tree, functions: found.functions, keys: none }
-}
-
 fn supplied_keys(words: [Word]) -> List<Text> {
   words.map(word => if word.origin == :supplied { word.supplied_key() } else { "" })
 }
