@@ -3,7 +3,7 @@ import ./analysis { Analysis }
 import ./columns
 import ./compare { Marks, Outcome }
 import ./document { Document, Entry }
-import ./grading
+import ./mistakes
 import ./tally { MissedWord }
 
 pub data Student {
@@ -56,7 +56,7 @@ fn rows(key: Analysis, names: [Text], missed_words: [MissedWord]) -> List<List<T
     word = key.words[one.word]
     for at, group in one.groups {
       opening: List<Text> = if at == 0 {
-        [word.id(), word.shown(), grading.teacher_link(key, one.word), one.missed.with_commas()]
+        [word.id(), word.shown(), mistakes.teacher_link(key, one.word), one.missed.with_commas()]
       } else {
         ["", "", "", ""]
       }

@@ -1,6 +1,7 @@
 // Compares a student's file with the teacher's, sentence by sentence.
 import ./analysis { Analysis }
 import ./answers
+import ./differences
 import ./document { Document, Entry }
 import ./grading { Grade, Score }
 import ./pairing { OtherText }
@@ -56,7 +57,7 @@ fn grade_answer(key: Analysis, answer: Entry?) -> Outcome {
     answer is some(entry)
       and entry.analysis is some(attempt)
       and may_be_low
-        == (not grade.differences.is_empty() and (is_past_eight(key) or is_past_eight(attempt)))
+        == (grade.mistake_count() > 0 and (is_past_eight(key) or is_past_eight(attempt)))
   }
 
   entry = answer else return :missing
@@ -96,14 +97,14 @@ pub fn compare(teacher: Document, student: Document) -> Comparison {
 
 fn section(entry: Entry, outcome: Outcome) -> Text {
   key = entry.analysis else return left_out_line(entry)
-  "{entry.heading()}: {outcome.score(key).text()}\n{outcome.details()}"
+  "{entry.heading()}: {outcome.score(key).text()}\n{outcome.details(key)}"
 }
 
 pub fn left_out_line(entry: Entry) -> Text {
   "{entry.heading()}: left out, as the teacher's sentence wasn't analyzed\n"
 }
 
-fn Outcome.details(self) -> Text {
+fn Outcome.details(self, key: Analysis) -> Text {
   match self {
     :left_out => ""
     :missing => "  The student doesn't have this sentence.\n"
@@ -111,10 +112,9 @@ fn Outcome.details(self) -> Text {
     :miscopied(OtherText { position, teacher, student }) =>
       "  The texts differ at word {position}: the teacher has {teacher else "no more"}, "
         + "and the student has {student else "no more"}.\n"
-    :graded(grade, may_be_low) => if may_be_low {
-      "{low_score_warning}\n{grade.differences}"
-    } else {
-      grade.differences
+    :graded(grade, may_be_low) => {
+      rows = differences.text(key, grade)
+      if may_be_low { "{low_score_warning}\n{rows}" } else { rows }
     }
   }
 }

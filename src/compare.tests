@@ -174,7 +174,7 @@ test "sentences pair in three rounds, and each that's left is named" (
     expect sections[at]
       == if entry.analysis is some(key) {
         outcome = grade_answer(key, answers[at].map(answer => student.entries[answer]))
-        "{entry.heading()}: {outcome.score(key).text()}\n{outcome.details()}"
+        "{entry.heading()}: {outcome.score(key).text()}\n{outcome.details(key)}"
       } else {
         "{entry.heading()}: left out, as the teacher's sentence wasn't analyzed\n"
       }

@@ -1,5 +1,6 @@
 // Draws phrases with coordination, roles, listed words and any amount of interruption, writes them
 // as brackets, and works out their links and outlines from README.md alone.
+import ./differences
 import ./grading
 import ./links
 import ./outline
@@ -301,12 +302,11 @@ test "a grade shows just the words whose head, coordination or role differs" (
     }
   }
 
-  grading.Grade { score, differences, .. } = grading.grade(
-    analyzed(hers.brackets(true), hers.rules()),
-    analyzed(theirs.brackets(false), hers.rules()),
-  )
-  expect score == expected
-  expect differences.lines().filter_map(line => line.words().first()?.to_int()).map(id => some(id))
+  teacher = analyzed(hers.brackets(true), hers.rules())
+  grade = grading.grade(teacher, analyzed(theirs.brackets(false), hers.rules()))
+  rows = differences.text(teacher, grade)
+  expect grade.score == expected
+  expect rows.lines().filter_map(line => line.words().first()?.to_int()).map(id => some(id))
     == shown
 }
 

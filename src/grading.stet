@@ -1,7 +1,6 @@
 // Compares a student's links with the teacher's, for one sentence.
 import ./analysis { Analysis }
-import ./columns
-import ./links
+import ./mistakes { ExtraWord, Miss }
 import ./pairing { agreeing_links, has_other_role, has_same_link, judge_word }
 import ./pairs { Pairs }
 
@@ -31,12 +30,14 @@ spec fn is_wrong(teacher: Analysis, student: Analysis, pairs: Pairs, word: Int) 
   not has_same_link(teacher, student, pairs, word) or has_other_role(teacher, student, pairs, word)
 }
 
+// The table that `compare` prints and the report on a class are both made from this.
 pub data Grade {
   score: Score,
-  differences: Text,        // the table that `compare` prints
-  misses: Map<Size, Text>,  // the student's answer for each of the teacher's words in that table
-  has_extra_words: Bool,    // the student supplies a word that the teacher doesn't
+  misses: Map<Size, Miss>,  // for each of the teacher's words that's wrong, in order
+  extra_words: List<ExtraWord>,
 }
+
+pub spec fn Grade.mistake_count(self) -> Int { @misses.size + @extra_words.size }
 
 // Fails with pairing.OtherText.
 pub fn grade(teacher: Analysis, student: Analysis) -> Grade {
@@ -48,27 +49,31 @@ pub fn grade(teacher: Analysis, student: Analysis) -> Grade {
         == teacher.words.size + pairs.to_teacher.count(paired => paired is none)
       and result.score.other_roles == range_list(0, teacher.words.size)
         .count(word => has_other_role(teacher, student, pairs, word))
-      and columns.prints(result.differences, differences(teacher, student, pairs).1)
   }
 
-  // The class's report is made from these, so they're the same mistakes that the table has.
+  // The mistakes are just the words that are wrong, and those that only the student supplies.
   claim if succeeds {
     pairs = pairing.pair(teacher, student)
     are_misses(teacher, student, pairs, result.misses)
-      and result.has_extra_words == pairs.to_teacher.any(paired => paired is none)
+      and result.extra_words.size == pairs.to_teacher.count(paired => paired is none)
+      and every at, word in student.words {
+        if pairs.to_teacher[at] is none {
+          any extra in result.extra_words { extra.shown == word.shown() }
+        }
+      }
   }
 
-  // Nothing is shown just when the score is perfect.
-  claim if succeeds { result.score.is_perfect() == result.differences.is_empty() }
+  // There's one for each point that the score loses, so there are none just when it's perfect.
+  claim if succeeds {
+    result.mistake_count() == result.score.links - result.score.agreed + result.score.other_roles
+      and result.score.is_perfect() == (result.mistake_count() == 0)
+  }
 
   paired = pairing.pair(teacher, student)
-  (score, rows) = differences(teacher, student, paired)
-  Grade {
-    score,
-    differences: columns.align(rows),
-    misses: find_misses(teacher, student, paired),
-    has_extra_words: score.links > teacher.words.size,
-  }
+  var (score, misses) = judge_words(teacher, student, paired)
+  extra_words = find_extra_words(teacher, student, paired)
+  score.links += extra_words.size
+  Grade { score, misses, extra_words }
 }
 
 // However either of them spells a supplied word, the same number of links agree.
@@ -86,143 +91,64 @@ pub proof fn spelling_earns_nothing(
   pairing.respelling_keeps_agreement(teacher, student, her_copy, their_copy)
 }
 
-spec fn has_row(rows: [List<Text>], id: [u8], shown: [u8]) -> Bool {
-  any row in rows { row.size == 4 and row[0] == id and row[1] == shown }
-}
-
-fn differences(teacher: Analysis, student: Analysis, pairs: Pairs) -> (Score, List<List<Text>>) {
-  proved require pairs.to_student.size == teacher.words.size
-    and pairs.to_teacher.size == student.words.size
-  claim result.0.agreed == agreeing_links(teacher, student, pairs)
-  claim result.0.links == teacher.words.size + pairs.to_teacher.count(paired => paired is none)
-  claim result.0.other_roles == range_list(0, teacher.words.size)
-    .count(word => has_other_role(teacher, student, pairs, word))
-
-  // Each word that's wrong has a row, and so does each that only the student supplies.
-  claim every at, word in teacher.words {
-    if is_wrong(teacher, student, pairs, at) { has_row(result.1, word.id(), word.shown()) }
-  }
-
-  claim every at, word in student.words {
-    if pairs.to_teacher[at] is none { has_row(result.1, "+", word.shown()) }
-  }
-
-  // There's no other row but the heading.
-  spec mistakes = result.0.links - result.0.agreed + result.0.other_roles
-  claim result.0.agreed <= result.0.links and result.0.other_roles >= 0
-  claim result.1.size == if mistakes == 0 { 0 } else { 1 + mistakes }
-
-  var score = Score { links: teacher.words.size }, rows = List<List<Text>>()
-  for at, word in teacher.words {
-    invariant score.links == teacher.words.size
-      and rows.size == at - score.agreed + score.other_roles
-    invariant score.agreed
-      == range_list(0, at).count(done => has_same_link(teacher, student, pairs, done))
-    invariant score.other_roles
-      == range_list(0, at).count(done => has_other_role(teacher, student, pairs, done))
-    invariant every done in 0..at {
-      if is_wrong(teacher, student, pairs, done) {
-        has_row(rows, teacher.words[done].id(), teacher.words[done].shown())
-      }
-    }
-
-    verdict = judge_word(teacher, student, pairs, at)
-    if verdict.has_right_link() { score.agreed += 1 }
-    if verdict == :other_role { score.other_roles += 1 }
-    if verdict == :right { continue }
-
-    given = if pairs.to_student[at] is some(theirs) {
-      student_link(teacher, student, pairs, theirs)
-    } else {
-      "not supplied"
-    }
-
-    rows.push([word.id(), word.shown(), teacher_link(teacher, at), given])
-  }
-
-  spec wrong = rows
-  spec judged = score
-  for at, word in student.words {
-    invariant score.agreed == judged.agreed and score.other_roles == judged.other_roles
-    invariant score.links == judged.links + pairs.to_teacher[..at].count(paired => paired is none)
-    invariant rows.size == wrong.size + score.links - judged.links and wrong.is_prefix_of(rows)
-    invariant every done in 0..at {
-      if pairs.to_teacher[done] is none { has_row(rows, "+", student.words[done].shown()) }
-    }
-
-    if pairs.to_teacher[at] is not none { continue }
-
-    score.links += 1
-    rows.push(["+", word.shown(), "not supplied", student_link(teacher, student, pairs, at)])
-  }
-
-  if not rows.is_empty() { rows.insert(0, ["", "word", "teacher", "student"]) }
-
-  (score, rows)
-}
-
-pub fn teacher_link(teacher: Analysis, word: Size) -> Text {
-  with_function(links.head_text(teacher, word), teacher, word)
-}
-
-// Names the head by the teacher's number for it, or by + if only the student supplies it.
-fn student_link(teacher: Analysis, student: Analysis, pairs: Pairs, word: Size) -> Text {
-  head = student.tree.heads[word] else return with_function("root", student, word)
-  id = if pairs.to_teacher[head] is some(hers) { teacher.words[hers].id() } else { "+" }
-  with_function("→ {id} {student.words[head].shown()}", student, word)
-}
-
-fn with_function(link: Str, found: Analysis, word: Size) -> Text {
-  function = found.functions[word].text()
-  if function.is_empty() { link } else { "{link} as {function}" }
-}
-
 spec fn are_misses(
   teacher: Analysis,
   student: Analysis,
   pairs: Pairs,
-  misses: Map<Size, Text>,
+  misses: Map<Size, Miss>,
 ) -> Bool {
   every word in 0..teacher.words.size {
     misses.has(word) == is_wrong(teacher, student, pairs, word)
   }
 }
 
-fn find_misses(teacher: Analysis, student: Analysis, pairs: Pairs) -> Map<Size, Text> {
+// Scores the teacher's words, and keeps what the student has for each that's wrong.
+fn judge_words(teacher: Analysis, student: Analysis, pairs: Pairs) -> (Score, Map<Size, Miss>) {
   proved require pairs.to_student.size == teacher.words.size
     and pairs.to_teacher.size == student.words.size
-  claim are_misses(teacher, student, pairs, result)
+  claim result.0.agreed == agreeing_links(teacher, student, pairs)
+  claim result.0.links == teacher.words.size
+  claim result.0.other_roles == range_list(0, teacher.words.size)
+    .count(word => has_other_role(teacher, student, pairs, word))
+  claim are_misses(teacher, student, pairs, result.1)
+  claim result.1.size == result.0.links - result.0.agreed + result.0.other_roles
 
-  var misses = Map<Size, Text>()
+  var score = Score { links: teacher.words.size }, misses = Map<Size, Miss>()
   for word in 0..teacher.words.size {
+    invariant score.links == teacher.words.size
+      and misses.size == word - score.agreed + score.other_roles
+    invariant score.agreed
+      == range_list(0, word).count(done => has_same_link(teacher, student, pairs, done))
+    invariant score.other_roles
+      == range_list(0, word).count(done => has_other_role(teacher, student, pairs, done))
     invariant every done in 0..teacher.words.size {
       misses.has(done) == (done < word and is_wrong(teacher, student, pairs, done))
     }
 
-    if judge_word(teacher, student, pairs, word) != :right {
-      misses[word] = answer_text(teacher, student, pairs, word)
+    verdict = judge_word(teacher, student, pairs, word)
+    if verdict.has_right_link() { score.agreed += 1 }
+    if verdict == :other_role { score.other_roles += 1 }
+    if verdict != :right { misses[word] = mistakes.miss(teacher, student, pairs, word) }
+  }
+
+  (score, misses)
+}
+
+fn find_extra_words(teacher: Analysis, student: Analysis, pairs: Pairs) -> List<ExtraWord> {
+  proved require pairs.to_teacher.size == student.words.size
+  claim result.size == pairs.to_teacher.count(paired => paired is none)
+  claim every at, word in student.words {
+    if pairs.to_teacher[at] is none {
+      any extra in result { extra.shown == word.shown() }
     }
   }
 
-  misses
-}
-
-// The student's link for one of the teacher's words, with only what's graded and in her spelling,
-// so that students who made the same mistake have the same text.
-fn answer_text(teacher: Analysis, student: Analysis, pairs: Pairs, word: Size) -> Text {
-  theirs = pairs.to_student[word] else return "not supplied"
-  link = match student.tree.heads[theirs].map(head => pairs.to_teacher[head]) {
-    none => "root"
-    some(none) => "→ + (supplied)"
-    some(some(hers)) => "→ {teacher.words[hers].id()} {teacher.words[hers].shown()}"
+  var extra_words = List<ExtraWord>()
+  for word, paired in pairs.to_teacher {
+    if paired is none {
+      extra_words.push(mistakes.extra_word(teacher, student, pairs, word))
+    }
   }
 
-  given = student.functions[theirs]
-  role = if teacher.functions[word].label.role is none { none } else { given.label.role }
-  match (given.is_conjunct(), role) {
-    (false, none) => link
-    (false, some(name)) => "{link} as {name}"
-    (true, none) => "{link} as conjunct"
-    (true, some(name)) => "{link} as conjunct:{name}"
-  }
+  extra_words
 }

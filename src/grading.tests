@@ -1,8 +1,10 @@
+import ./differences
 import ./samples { analyzed }
 
 fn graded(hers: Str, theirs: Str) -> List<Text> {
-  Grade { score, differences, .. } = grade(analyzed(hers), analyzed(theirs))
-  "{score.text()}\n{differences}".lines().map(line => "{line}")
+  teacher = analyzed(hers)
+  found = grade(teacher, analyzed(theirs))
+  "{found.score.text()}\n{differences.text(teacher, found)}".lines().map(line => "{line}")
 }
 
 test "other brackets that give the same links are right" {

@@ -1,6 +1,7 @@
 // Draws a tree of links with any amount of crossing, writes it as brackets, and expects the same
 // tree back. Nothing here shares code with the linking.
 import ./analysis { Analysis }
+import ./differences
 import ./grading
 import ./links
 import ./outline
@@ -116,13 +117,12 @@ test "the score counts the words that have the same head" (draws: Few<Draw>, shi
   hers = model_of(draws.map(draw => Draw { ..draw, is_supplied: false }))
   theirs =
     model_of(draws.map(draw => Draw { ..draw, is_supplied: false, head: draw.head +% shift }))
-  grading.Grade { score, differences, .. } = grading.grade(
-    analyzed(brackets(hers, true), model_rules),
-    analyzed(brackets(theirs, false), model_rules),
-  )
+  teacher = analyzed(brackets(hers, true), model_rules)
+  grade = grading.grade(teacher, analyzed(brackets(theirs, false), model_rules))
+  rows = differences.text(teacher, grade)
   wrong = List.filled_by(hers.size, at => at).filter(at => hers[at].head != theirs[at].head)
-  expect score == grading.Score { agreed: hers.size - wrong.size, links: hers.size }
-  expect differences.lines().last_items(wrong.size).map(line => line.words().first()?.to_int())
+  expect grade.score == grading.Score { agreed: hers.size - wrong.size, links: hers.size }
+  expect rows.lines().last_items(wrong.size).map(line => line.words().first()?.to_int())
     == wrong.map(at => some(at + 1))
 }
 

@@ -34,7 +34,8 @@ spec fn is_fair(one: MissedWord, outcomes: [Outcome]) -> Bool {
     every student in group.who {
       student < outcomes.size
         and outcomes[student] is :graded(grade, _)
-        and grade.misses.get(one.word) == group.answer
+        and grade.misses.get(one.word) is some(miss)
+        and miss.answer == group.answer
     }
   }
 }
@@ -83,7 +84,7 @@ pub fn of(outcomes: [Outcome], word_count: Size) -> Tally {
   claim names_just(
     result.with_extra_words,
     outcomes,
-    outcome => outcome is :graded(grade, _) and grade.has_extra_words,
+    outcome => outcome is :graded(grade, _) and not grade.extra_words.is_empty(),
   )
   claim names_just(result.missing, outcomes, outcome => outcome is :missing)
   claim names_just(result.miscopied, outcomes, outcome => outcome is :miscopied(_))
@@ -94,7 +95,7 @@ pub fn of(outcomes: [Outcome], word_count: Size) -> Tally {
     missed_words: find_missed_words(outcomes, word_count),
     with_extra_words: who(
       outcomes,
-      outcome => outcome is :graded(grade, _) and grade.has_extra_words,
+      outcome => outcome is :graded(grade, _) and not grade.extra_words.is_empty(),
     ),
     missing: who(outcomes, outcome => outcome is :missing),
     miscopied: who(outcomes, outcome => outcome is :miscopied(_)),
@@ -135,7 +136,7 @@ fn find_missed_words(outcomes: [Outcome], word_count: Size) -> List<MissedWord> 
 }
 
 fn wrong_answer(outcome: Outcome, word: Size) -> Text? {
-  if outcome is :graded(grade, _) { grade.misses.get(word) } else { none }
+  if outcome is :graded(grade, _) { grade.misses.get(word)?.answer } else { none }
 }
 
 // The commonest answer comes first, and a tie goes to the one with the earliest student.
