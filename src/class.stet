@@ -27,7 +27,7 @@ fn score_lines(student: Student) -> Text {
   (agreed, links) = (marks.total.agreed, marks.total.links)
   percentage = if links == 0 { "" } else { "{100 * agreed / links}%, " }
   var lines = "{student.name}: {percentage}{marks.total_text()}\n"
-  if marks.outcomes.any(outcome => outcome is :graded(_, true)) {
+  if marks.outcomes.any(outcome => outcome is :graded(grade) and grade.may_be_low) {
     lines += "{compare.low_score_warning}\n"
   }
 

@@ -12,7 +12,7 @@ pub type Outcome =
   | missing
   | not_analyzed
   | miscopied(OtherText)
-  | graded(grade: Grade, may_be_low: Bool)
+  | graded(Grade)
 
 // How the student did on the whole file.
 pub data Marks {
@@ -47,29 +47,24 @@ pub fn mark(teacher: Document, student: Document) -> Marks {
   Marks { outcomes, extras, total }
 }
 
-spec fn is_past_eight(found: Analysis) -> Bool {
-  found.words.count(word => word.origin == :supplied) > 8
-}
-
 fn grade_answer(key: Analysis, answer: Entry?) -> Outcome {
-  // Past eight supplied words, no mistake is shown without the warning. No other answer has it.
-  claim if result is :graded(grade, may_be_low) {
+  // A grade is the one for these two sentences, warning and all.
+  claim if result is :graded(grade) {
     answer is some(entry)
       and entry.analysis is some(attempt)
-      and may_be_low
-        == (grade.mistake_count() > 0 and (is_past_eight(key) or is_past_eight(attempt)))
+      and grading.grade(key, attempt) returns own
+      and identical(grade, own)
   }
 
   entry = answer else return :missing
   attempt = entry.analysis else return :not_analyzed
   grade = grading.grade(key, attempt) catch other_text { return :miscopied(other_text) }
-  may_be_low = not grade.score.is_perfect() and not pairing.is_searched_in_full(key, attempt)
-  :graded(grade, may_be_low)
+  :graded(grade)
 }
 
 // An answer that can't be compared earns none of its sentence's links.
 fn Outcome.score(self, key: Analysis) -> Score {
-  if self is :graded(grade, _) { grade.score } else { Score { links: key.words.size } }
+  if self is :graded(grade) { grade.score } else { Score { links: key.words.size } }
 }
 
 fn Marks.left_out(self) -> Int {
@@ -112,9 +107,9 @@ fn Outcome.details(self, key: Analysis) -> Text {
     :miscopied(OtherText { position, teacher, student }) =>
       "  The texts differ at word {position}: the teacher has {teacher else "no more"}, "
         + "and the student has {student else "no more"}.\n"
-    :graded(grade, may_be_low) => {
+    :graded(grade) => {
       rows = differences.text(key, grade)
-      if may_be_low { "{low_score_warning}\n{rows}" } else { rows }
+      if grade.may_be_low { "{low_score_warning}\n{rows}" } else { rows }
     }
   }
 }

@@ -30,11 +30,16 @@ spec fn is_wrong(teacher: Analysis, student: Analysis, pairs: Pairs, word: Int) 
   not has_same_link(teacher, student, pairs, word) or has_other_role(teacher, student, pairs, word)
 }
 
+spec fn is_past_eight(found: Analysis) -> Bool {
+  found.words.count(word => word.origin == :supplied) > 8
+}
+
 // The table that `compare` prints and the report on a class are both made from this.
 pub data Grade {
   score: Score,
   misses: Map<Size, Miss>,  // for each of the teacher's words that's wrong, in order
   extra_words: List<ExtraWord>,
+  may_be_low: Bool,  // another pairing of the supplied words might have found fewer mistakes
 }
 
 pub spec fn Grade.mistake_count(self) -> Int { @misses.size + @extra_words.size }
@@ -69,11 +74,18 @@ pub fn grade(teacher: Analysis, student: Analysis) -> Grade {
       and result.score.is_perfect() == (result.mistake_count() == 0)
   }
 
+  // Past eight supplied words, no mistake is shown without the warning. No other answer has it.
+  claim if succeeds {
+    result.may_be_low
+      == (result.mistake_count() > 0 and (is_past_eight(teacher) or is_past_eight(student)))
+  }
+
   paired = pairing.pair(teacher, student)
   var (score, misses) = judge_words(teacher, student, paired)
   extra_words = find_extra_words(teacher, student, paired)
   score.links += extra_words.size
-  Grade { score, misses, extra_words }
+  may_be_low = not score.is_perfect() and not pairing.is_searched_in_full(teacher, student)
+  Grade { score, misses, extra_words, may_be_low }
 }
 
 // However either of them spells a supplied word, the same number of links agree.

@@ -33,7 +33,7 @@ spec fn is_fair(one: MissedWord, outcomes: [Outcome]) -> Bool {
   every group in one.groups {
     every student in group.who {
       student < outcomes.size
-        and outcomes[student] is :graded(grade, _)
+        and outcomes[student] is :graded(grade)
         and grade.misses.get(one.word) is some(miss)
         and miss.answer == group.answer
     }
@@ -61,7 +61,7 @@ spec fn is_named_in(groups: [Group], student: Int) -> Bool {
 spec fn has_every_miss(missed_words: [MissedWord], outcomes: [Outcome], word_count: Int) -> Bool {
   every word in 0..word_count {
     every student, outcome in outcomes {
-      if outcome is :graded(grade, _) and grade.misses.has(word) {
+      if outcome is :graded(grade) and grade.misses.has(word) {
         any one in missed_words { one.word == word and is_named_in(one.groups, student) }
       }
     }
@@ -84,18 +84,18 @@ pub fn of(outcomes: [Outcome], word_count: Size) -> Tally {
   claim names_just(
     result.with_extra_words,
     outcomes,
-    outcome => outcome is :graded(grade, _) and not grade.extra_words.is_empty(),
+    outcome => outcome is :graded(grade) and not grade.extra_words.is_empty(),
   )
   claim names_just(result.missing, outcomes, outcome => outcome is :missing)
   claim names_just(result.miscopied, outcomes, outcome => outcome is :miscopied(_))
   claim names_just(result.not_analyzed, outcomes, outcome => outcome is :not_analyzed)
 
   Tally {
-    right: outcomes.count(outcome => outcome is :graded(grade, _) and grade.score.is_perfect()),
+    right: outcomes.count(outcome => outcome is :graded(grade) and grade.score.is_perfect()),
     missed_words: find_missed_words(outcomes, word_count),
     with_extra_words: who(
       outcomes,
-      outcome => outcome is :graded(grade, _) and not grade.extra_words.is_empty(),
+      outcome => outcome is :graded(grade) and not grade.extra_words.is_empty(),
     ),
     missing: who(outcomes, outcome => outcome is :missing),
     miscopied: who(outcomes, outcome => outcome is :miscopied(_)),
@@ -136,7 +136,7 @@ fn find_missed_words(outcomes: [Outcome], word_count: Size) -> List<MissedWord> 
 }
 
 fn wrong_answer(outcome: Outcome, word: Size) -> Text? {
-  if outcome is :graded(grade, _) { grade.misses.get(word)?.answer } else { none }
+  if outcome is :graded(grade) { grade.misses.get(word)?.answer } else { none }
 }
 
 // The commonest answer comes first, and a tie goes to the one with the earliest student.
