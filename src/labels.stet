@@ -13,6 +13,21 @@ pub fn Label.text(self) -> Text {
   if @role is some(role) { "{@kind}:{role}" } else { @kind }
 }
 
+// Reads what follows a bracket's `[`, which is a label, a tag or both, as in `NP:subject@a`.
+pub fn parse(typed: Str) -> (Label?, Text?)? {
+  claim if result is some((label, tag)) { label is not none or tag is not none }
+
+  composed = unicode.nfc(typed)
+  (named, tag) = composed.cut('@')
+  if tag is some(name) and not is_name(name) { return none }
+  if named.is_empty() and tag is not none { return (none, tag) }
+
+  (kind, role) = named.cut(':')
+  if not is_name(kind) or (role is some(name) and not is_name(name)) { return none }
+
+  (Label { kind, role }, tag)
+}
+
 // Says whether `text` can be a kind, a role or a tag. Greek letters are ruled out so that a
 // forgotten label, as in `[ὁ λόγος]`, can't swallow the first word.
 pub fn is_name(text: Str) -> Bool {

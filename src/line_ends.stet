@@ -19,7 +19,7 @@ pub fn unify(text: Str) -> Text {
   unified
 }
 
-fn is_line_end(c: Char) -> Bool {
+pub fn is_line_end(c: Char) -> Bool {
   c is '\n' | '\u{b}' | '\u{c}' | '\r' | '\u{85}' | '\u{2028}' | '\u{2029}'
 }
 

@@ -1,7 +1,8 @@
 // Reads a file of bracketed sentences. Nothing here recurses, so brackets may nest to any depth.
 import scan
 import unicode
-import ./labels { Label, is_name }
+import ./labels { Label }
+import ./line_ends { is_line_end }
 import ./typed_words {
   Token, after_label, after_line, after_word, bare, bare_words, begins_title, chars_of,
   without_marks, parted, text_ends_at, tokens, tokens_of_file, written_text,
@@ -179,8 +180,6 @@ fn skip_comment(edit input: scan.Scanner) {
   }
 }
 
-fn is_line_end(c: Char) -> Bool { c is '\n' | '\r' }
-
 fn is_control(c: Char) -> Bool { unicode.category(c) == :control and not c.is_space() }
 
 fn ends_token(c: Char) -> Bool { c.is_space() or c is '[' | ']' }
@@ -267,7 +266,7 @@ fn read_sentence(edit input: scan.Scanner, title: Text?, edit opening: Text) -> 
     accounts_for(tokens_of(result), chars_of(opening), tokens(ahead(input), 0), whole)
   }
 
-  var brackets: List<Bracket> = [read_opening(edit input, none)], draft = Draft { waiting: opening }
+  var brackets: List<Bracket> = [read_bracket(edit input, none)], draft = Draft { waiting: opening }
   var unclosed: List<Size> = [0]
   while unclosed.last() is some(open) {
     invariant draft.is_sound() and are_nested(brackets)
@@ -287,13 +286,13 @@ fn read_sentence(edit input: scan.Scanner, title: Text?, edit opening: Text) -> 
     match input.peek() {
       some('[') => {
         unclosed.push(brackets.size)
-        brackets.push(read_opening(edit input, open))
+        brackets.push(read_bracket(edit input, open))
       }
       some(']') => {
         _ = input.eat("]")
         _ = unclosed.pop()
       }
-      else => draft.read_word(edit input, open)
+      else => draft.add_next_word(edit input, open)
     }
   }
 
@@ -331,7 +330,7 @@ fn read_closing_marks(edit input: scan.Scanner, edit typed: List<Typed>, last: S
 }
 
 // Reads `[KIND:role@tag`, or `[@tag`.
-fn read_opening(edit input: scan.Scanner, outer: Size?) -> Bracket {
+fn read_bracket(edit input: scan.Scanner, outer: Size?) -> Bracket {
   proved require ahead(input).first() == '['
   claim if succeeds { ahead(input) == after_label(ahead(old input)[1..]) }
   claim if succeeds {
@@ -346,19 +345,10 @@ fn read_opening(edit input: scan.Scanner, outer: Size?) -> Bracket {
     _ = input.next()
   }
 
-  composed = unicode.nfc(input.text_since(offset + 1))
-  (named, tag) = composed.cut('@')
-  (kind, role) = named.cut(':')
-  is_tag_alone = named.is_empty() and tag is not none
-  has_good_label = is_name(kind) and (role is none or role is some(name) and is_name(name))
-  if not (is_tag_alone or has_good_label) or (tag is some(name) and not is_name(name)) {
-    fail input.error_at(
-      offset,
-      "expected a label with no Greek letters, as in [NP, [NP:subject, [NP@a or [@a",
-    )
-  }
-
-  label = if is_tag_alone { none } else { some(Label { kind, role }) }
+  (label, tag) = labels.parse(input.text_since(offset + 1)) else fail input.error_at(
+    offset,
+    "expected a label with no Greek letters, as in [NP, [NP:subject, [NP@a or [@a",
+  )
   Bracket { label, tag, outer, offset }
 }
 
@@ -499,7 +489,7 @@ spec fn Draft.is_sound(self) -> Bool {
     and if @last_written is some(last) { is_last_written(@words, last) } else { true }
 }
 
-fn Draft.read_word(edit self, edit input: scan.Scanner, holder: Size) {
+fn Draft.add_next_word(edit self, edit input: scan.Scanner, holder: Size) {
   proved require ahead(input).first() is some(c) and not ends_token(c) and c != '#'
   proved require not begins_title(ahead(input))
   proved require @is_sound() and @holders.size == @words.size

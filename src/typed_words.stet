@@ -61,10 +61,14 @@ pub spec fn parted(origin: Origin, word: [Char], start: Int, at: Int) -> [Token]
 
 spec fn is_break(c: Char) -> Bool { c == '[' or c == ']' or c.is_space() }
 
+spec fn ends_line(c: Char) -> Bool {
+  c is '\n' | '\u{b}' | '\u{c}' | '\r' | '\u{85}' | '\u{2028}' | '\u{2029}'
+}
+
 pub spec fn after_line(text: [Char]) -> [Char] {
   claim result.size <= text.size
 
-  if text.size == 0 or text[0] is '\n' | '\r' { text } else { after_line(text[1..]) }
+  if text.size == 0 or ends_line(text[0]) { text } else { after_line(text[1..]) }
 }
 
 pub spec fn after_label(text: [Char]) -> [Char] {
