@@ -1,13 +1,15 @@
 // Reads a file of bracketed sentences. Nothing here recurses, so brackets may nest to any depth.
 import scan
 import unicode
+import ./dashes { part_at_dashes }
 import ./labels { Label }
 import ./line_ends { is_line_end }
+import ./lone_marks { Leaning, leaning, part_marks }
 import ./typed_words {
   Token, after_label, after_line, after_word, bare, bare_words, begins_title, chars_of,
-  without_marks, parted, text_ends_at, tokens, tokens_of_file, written_text,
+  without_marks, parted, text_ends_at, token_of, typed_tokens, tokens, tokens_of_file, written_text,
 }
-import ./words { Typed, Word, is_letter, is_mark }
+import ./words { Typed, Word, is_mark }
 
 // One pair of brackets. It has a label, a tag or both.
 pub data Bracket {
@@ -112,10 +114,6 @@ pub fn parse(text: Str) -> List<Sentence> {
 }
 
 spec fn ahead(input: scan.Scanner) -> [Char] { chars_of(input.rest) }
-
-spec fn token_of(word: Typed) -> Token {
-  Token { origin: word.origin, chars: chars_of(word.spelling) }
-}
 
 spec fn tokens_of(sentence: Sentence) -> [Token] {
   sentence.words.map(word => Token { origin: word.origin, chars: chars_of(word.spelling) })
@@ -387,39 +385,6 @@ fn read_word(edit input: scan.Scanner) -> Typed {
   Typed { origin, spelling }
 }
 
-// Parts a word after each run of dashes that has letters on both sides, as a space there would.
-fn part_at_dashes(take word: Typed) -> List<Typed> {
-  claim typed_tokens(result) == parted(old word.origin, chars_of(old word.spelling), 0, 0)
-
-  if not word.spelling.chars.any(c => is_dash(c)) {
-    proof typed_words.is_whole_without_dashes(word.origin, chars_of(word.spelling), 0)
-    return [word]
-  }
-
-  chars = word.spelling.char_list()
-  first = chars.find_where(c => is_letter(c)) else chars.size
-  last = chars.find_last_where(c => is_letter(c)) else 0
-  var parts = List<Typed>(), part = Typed { origin: word.origin, spelling: "" }
-  spec var start = 0
-  for at, c in chars {
-    invariant 0 <= start <= at and chars_of(part.spelling) == chars[start..at]
-    invariant typed_tokens(parts) + parted(part.origin, chars, start, at)
-      == parted(word.origin, chars, 0, 0)
-
-    if first < at <= last and is_dash(chars[at - 1]) and not is_dash(c) {
-      parts.push(replace(edit part, Typed { origin: :written, spelling: "" }))
-      spec start = at
-    }
-
-    part.spelling.push_char(c)
-  }
-
-  parts.push(part)
-  parts
-}
-
-fn is_dash(c: Char) -> Bool { c is '—' | '–' }
-
 // Reads the character after a backslash.
 fn read_escaped(edit input: scan.Scanner) -> Char {
   claim if succeeds {
@@ -433,39 +398,6 @@ fn read_escaped(edit input: scan.Scanner) -> Char {
   }
 }
 
-// Which neighbor something is typed against, if it touches just one of them.
-type Leaning = back | forward | neither
-
-table leaning(follows_bracket: Bool, precedes_bracket: Bool) -> Leaning {
-  true  | false => :back
-  false | true  => :forward
-  _     | _     => :neither
-}
-
-// Parts a run of marks before the first one that opens something.
-fn part_marks(marks: Str, leans: Leaning) -> (Text, Text) {
-  claim chars_of(result.0) + chars_of(result.1) == chars_of(marks)
-  claim if leans == :back { result.1.is_empty() }
-
-  var closing = "", opening = ""
-  for c in marks.char_list() {
-    if opening.is_empty() and not opens(c, leans) {
-      closing.push_char(c)
-    } else {
-      opening.push_char(c)
-    }
-  }
-
-  (closing, opening)
-}
-
-// A mark such as " doesn't say whether it opens or closes, so where it's typed comes first.
-fn opens(mark: Char, leans: Leaning) -> Bool {
-  if leans != :neither { return leans == :forward }
-
-  unicode.category(mark) is :open_punctuation | :initial_punctuation
-}
-
 // The words of a sentence so far. A mark that stands alone isn't a word, so it joins the
 // written word before it, or waits for the next one if it opens something.
 type Draft {
@@ -474,8 +406,6 @@ type Draft {
   last_written: Size? = none,
   waiting: Text = "",
 }
-
-spec fn typed_tokens(typed: [Typed]) -> [Token] { typed.map(word => token_of(word)) }
 
 spec fn is_last_written(typed: [Typed], last: Int) -> Bool {
   0 <= last < typed.size

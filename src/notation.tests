@@ -1,8 +1,8 @@
-fn words_of(text: Str) -> Text {
+pub fn words_of(text: Str) -> Text {
   parse(text)[0].words.map(word => "{word.id()}={word.shown()}").join(" ")
 }
 
-fn mistake_in(text: Str) -> Text {
+pub fn mistake_in(text: Str) -> Text {
   _ = parse(text) catch e { return "{e.line}:{e.column}: {e.message}" }
   "no mistake"
 }
@@ -27,11 +27,6 @@ test "a file has titles, comments and any line endings" {
 test "a star supplies a word" {
   expect words_of("[S μακάριοι [V *εἰσίν] οἱ * πτωχοί]")
     == "1=μακάριοι s1=(supplied: εἰσίν) 2=οἱ s2=(supplied) 3=πτωχοί"
-}
-
-test "punctuation joins a written word, and takes no position" {
-  expect words_of("[S [V λέγει]· « [V ἔρχου] *σύ » .]") == "1=λέγει· 2=«ἔρχου». s1=(supplied: σύ)"
-  expect words_of("[S — ναί ( ]") == "1=—ναί("
 }
 
 test "an editor's brackets and other signs can be escaped" {
@@ -70,7 +65,7 @@ test "any word is read back exactly as it was spelled" (before: Text, after: Tex
 
   text = "[S α [N {typed}] β]"
   pieces = spelling.replace("–", "—").split_text("—").map(piece => piece.char_list())
-  if pieces.count(piece => piece.any(c => is_letter(c))) == 1 {
+  if pieces.count(piece => piece.any(c => words.is_letter(c))) == 1 {
     expect words_of(text) == "1=α 2={spelling} 3=β"
   } else {
     // A dash stands between its letters. The test of dashes says just where that parts it.
@@ -80,9 +75,9 @@ test "any word is read back exactly as it was spelled" (before: Text, after: Tex
   }
 }
 
-type Sort = word | supplied | opener | closer | nothing
+pub type Sort = word | supplied | opener | closer | nothing
 
-table Piece     | typed: Str   | spelling: Str | sort: Sort {
+pub table Piece | typed: Str   | spelling: Str | sort: Sort {
   word          | "λόγος"      | "λόγος"       | :word
   elided        | "«ἀλλ’"      | "«ἀλλ’"       | :word
   escaped       | `\[τοῦ\]\\`  | `[τοῦ]\`      | :word
@@ -98,40 +93,6 @@ table Piece     | typed: Str   | spelling: Str | sort: Sort {
   comment       | "# [ὁ *\\\r" | ""            | :nothing
 }
 
-// The written word that a lone mark joins, by the rule in NOTES.md.
-fn owner_of_mark(pieces: [Piece], mark: Size) -> Size? {
-  next = pieces[mark..].find_where(piece => piece.sort == :word).map(at => mark + at)
-  previous = pieces[..mark].find_last_where(piece => piece.sort == :word) else return next
-  if pieces[previous..mark + 1].any(piece => piece.sort == :opener) {
-    next else previous
-  } else {
-    previous
-  }
-}
-
-test "each lone mark joins the word that the notes say" (before: List<Piece>, after: List<Piece>) {
-  pieces = before + [Piece.word] + after
-  var expected = List<Text>()
-  for at, piece in pieces {
-    if piece.sort is not :word | :supplied { continue }
-
-    var spelling = if piece.sort == :supplied { "*" } else { "" }
-    for other, part in pieces {
-      is_mark = part.sort is :opener | :closer
-      if other == at or (is_mark and owner_of_mark(pieces, other) == at) {
-        spelling += part.spelling
-      }
-    }
-
-    expected.push(spelling)
-  }
-
-  sentence = parse("[S {pieces.map(piece => piece.typed).join(each(" ", "\n", "\u{a0}"))}]")[0]
-  expect sentence.words.map(
-    word => "{if word.origin == :supplied { "*" } else { "" }}{word.spelling}"
-  ) == expected
-}
-
 test "a comment after a title isn't part of it" {
   expect parse("= John 11:35 # easy\n[S ἐδάκρυσεν]")[0].title == "John 11:35"
 }
@@ -145,7 +106,7 @@ test "a comment that touches a word isn't taken for more words" {
 }
 
 // Each sentence's title and words.
-fn contents(text: Str) -> List<(Text?, List<Word>)> {
+pub fn contents(text: Str) -> List<(Text?, List<Word>)> {
   parse(text).map(sentence => (sentence.title, sentence.words))
 }
 
@@ -174,70 +135,6 @@ test "a comment at the end of any line changes nothing, or is refused for touchi
   }
 }
 
-test "a straight quotation mark opens the word that it's typed against" {
-  expect words_of(`[S [V λέγει] "[V ἔρχου]"]`) == `1=λέγει 2="ἔρχου"`
-}
-
-test "a word's marks stay on it whether they're typed inside its brackets or against them" {
-  marks = ["", "\"", "'", "«", "»", "„", "“", "(", ")", "⸀", "⸂", "—", "·", `\[`, `\]`]
-  (before, after) = (each(marks), each(marks))
-  (opening, closing) = each(("[N ", "]"), ("[NP [N ", "]]"))
-  expect words_of("[S [V α] {before}{opening}β{closing}{after} [N γ]]")
-    == words_of("[S [V α] {opening}{before}β{after}{closing} [N γ]]")
-}
-
-test "a dash between two words parts them" {
-  expect words_of("[S ἀφιέναι ἁμαρτίας—τότε ὅ,τι]") == "1=ἀφιέναι 2=ἁμαρτίας— 3=τότε 4=ὅ,τι"
-  expect words_of("[S α–—β,—«γ»]") == "1=α–— 2=β,— 3=«γ»"
-}
-
-test "a star supplies only the word before a dash" {
-  expect words_of("[S *ἐστίν—τότε]") == "s1=(supplied: ἐστίν—) 1=τότε"
-}
-
-test "a hyphen parts nothing, and nor does a dash that lacks a letter on one side" {
-  expect words_of("[S α-β —γ δ— 16–17 ε—ʼ]") == "1=α-β 2=—γ 3=δ— 4=16–17 5=ε—ʼ"
-}
-
-type Use = letter | dash | other
-
-table Sign | typed: Str | use: Use {
-  alpha    | "α"        | :letter
-  accented | "ι\u{300}" | :letter
-  em_dash  | "—"        | :dash
-  en_dash  | "–"        | :dash
-  hyphen   | "-"        | :other
-  comma    | ","        | :other
-  quote    | "«"        | :other
-  elision  | "\u{2bc}"  | :other
-  digit    | "7"        | :other
-  escaped  | `\[`       | :other
-}
-
-test "a word parts just where a run of dashes has letters on both sides, as at a space" (
-  signs: List<Sign>,
-) {
-  var typed = "", spaced = ""
-  for at, sign in signs {
-    typed += sign.typed
-    spaced += sign.typed
-    if sign.use == :dash
-        and signs[..at].any(other => other.use == :letter)
-        and signs[at..].any(other => other.use == :letter)
-        and signs[at + 1].use != :dash {
-      spaced += " "
-    }
-  }
-
-  (opening, closing) = each(("ω ", " ω"), ("[N ω]", "[N ω]"), ("ω [N *", "]"))
-  found = parse("[S {opening}{typed}{closing}]")[0]
-  wanted = parse("[S {opening}{spaced}{closing}]")[0]
-  expect found.words == wanted.words and found.holders == wanted.holders
-
-  // Nothing but those spaces parts it.
-  if not spaced.contains(" ") { expect parse("[S ω *{typed}]")[0].words.size == 2 }
-}
-
 table Item | typed: Str {
   sentence | "[S α]"
   long     | "[S α # note\nβ]"
@@ -263,45 +160,6 @@ test "a file is refused just when a title shares its line, and at that title" (i
   expect mistake_in(text) == (mistake else "no mistake")
 }
 
-test "a raised dot stays with its word when a quotation opens right after it" {
-  expect words_of("[S [V λέγει]·«[S [V ἔρχου]]»]") == "1=λέγει· 2=«ἔρχου»"
-  expect words_of("[S λέγει ·« ἔρχου»]") == "1=λέγει· 2=«ἔρχου»"
-}
-
-table Mark | typed: Str | is_opening: Bool {
-  dot      | "·"        | false
-  closes   | "»"        | false
-  straight | "\""       | false
-  dash     | "—"        | false
-  quote    | "«"        | true
-  round    | "("        | true
-  square   | `\[`       | true
-}
-
-fn run_of(marks: [Mark]) -> Text { marks.map(mark => mark.typed).join("") }
-
-fn spelled(marks: [Mark]) -> Text { run_of(marks).replace(`\`, "") }
-
-test "a run of marks goes to the one bracket that it touches, or parts before its first opener" (
-  marks: List<Mark>,
-) {
-  (before, after) = (each("", " "), each("", " "))
-  kept = match (before, after) {
-    ("", " ") => marks.size
-    (" ", "") => 0
-    else => marks.find_where(mark => mark.is_opening) else marks.size
-  }
-
-  run = "{before}{run_of(marks)}{after}"
-  (back, forward) = (spelled(marks[..kept]), spelled(marks[kept..]))
-  expect words_of("[S [V α]{run}[N β]]") == "1=α{back} 2={forward}β"
-  expect words_of("[S α [V *]{run}[V *] β]") == "1=α{back} s1=(supplied) s2=(supplied) 2={forward}β"
-
-  // With a written word on just one side, there's nothing to part it between.
-  expect words_of("[S [V *]{run}[N β]]") == "s1=(supplied) 1={spelled(marks)}β"
-  expect words_of("[S [V α]{run}[N *]]") == "1=α{spelled(marks)} s1=(supplied)"
-}
-
 test "byte order marks change nothing outside the sentences, however many there are" (
   items: List<(Item, Bool)>,
 ) {
@@ -325,7 +183,7 @@ test "inside a sentence, a byte order mark is kept like any other mark" {
 
 // Each sentence's words, composed, with the brackets that hold them. It's none if the file is
 // refused.
-fn reading(text: Str) -> List<(List<Text>, List<Size>)>? {
+pub fn reading(text: Str) -> List<(List<Text>, List<Size>)>? {
   sentences = parse(text) catch _ { return none }
   sentences.map(
     sentence => (
@@ -357,65 +215,6 @@ test "a file is read alike composed and decomposed, whichever character stands w
   }
 }
 
-test "an accent with no letter joins a word as punctuation does" {
-  expect words_of("[S [Conj ἀλλ]\u{313} [V ἦν] \u{301}]") == "1=ἀλλ\u{313} 2=ἦν\u{301}"
-}
-
 test "a decomposed ≠ doesn't begin a title" {
   expect words_of("[S α =\u{338} β]") == "1=α=\u{338} 2=β"
-}
-
-// What stands between the marks after one sentence and those before the next.
-table Gap  | typed: Str       | is_touching: Bool {
-  nothing  | ""               | true
-  joined   | "\u{feff}"       | true
-  space    | " "              | false
-  line_end | "\n\u{feff}"     | false
-  comment  | " # note.\n"     | false
-  title    | "\n= «Title».\n" | false
-}
-
-test "marks that touch a sentence are read as if they stood just inside its brackets" (
-  first: List<Mark>,
-  closing: List<Mark>,
-  opening: List<Mark>,
-  last: List<Mark>,
-) {
-  (gap, body) = (each(Gap.all), each("α", "*ἦν [V α] β *", "( α β «"))
-  between = closing + opening
-  kept = if gap.is_touching {
-    between.find_where(mark => mark.is_opening) else between.size
-  } else {
-    closing.size
-  }
-
-  outside =
-    "{run_of(first)}[S {body}]{run_of(closing)}{gap.typed}{run_of(opening)}[S {body}]{run_of(last)}"
-  inside = "[S {run_of(first)} {body} {run_of(between[..kept])}]{gap.typed}"
-    + "[S {run_of(between[kept..])} {body} {run_of(last)}]"
-  expect contents(outside) == contents(inside) and reading(outside) == reading(inside)
-}
-
-test "words outside a sentence are refused, and so are marks that touch none" (marks: List<Mark>) {
-  run = run_of(marks + [Mark.dot])
-  stray = each(
-    " {run} ",
-    "\n{run}\n= T\n",
-    "{run} {run} {run}",
-    "{run}α",
-    "α{run} ",
-    " {run}7",
-    "{run}*",
-    " *{run}",
-    "{run}\u{1b}",
-  )
-  expect mistake_in("[S α]{stray}[S β]").ends_with("this stands outside any sentence's brackets")
-}
-
-test "marks after a sentence don't let a title share its line, or a comment touch them" {
-  expect mistake_in("[S α].{each("", " ")}= T\n[S β]").ends_with("a title needs a line of its own")
-  expect mistake_in("[S α].# note").starts_with("1:7: a # needs a space before it")
-  expect mistake_in("[S α]# note") == "no mistake"
-  expect mistake_in("[S α].]") == "1:7: this ] has no [ to close"
-  expect mistake_in("«[S *]»") == "1:2: this sentence has no written word"
 }

@@ -1,11 +1,17 @@
 // Which words a file has, by README.md's table of the markup. Only claims use this, and it shares
 // nothing with the reader but what a letter and a mark are.
-import ./words { Origin, is_letter, is_mark }
+import ./words { Origin, Typed, is_letter, is_mark }
 
 // A word as it stands in the file, or a run of marks that stands alone.
 pub spec data Token { origin: Origin, chars: List<Char> }
 
 pub spec fn chars_of(text: Str) -> [Char] { text.chars.remaining() }
+
+pub spec fn token_of(word: Typed) -> Token {
+  Token { origin: word.origin, chars: chars_of(word.spelling) }
+}
+
+pub spec fn typed_tokens(typed: [Typed]) -> [Token] { typed.map(word => token_of(word)) }
 
 pub spec fn tokens_of_file(text: [Char]) -> [Token] { tokens(text, 0) }
 
