@@ -41,6 +41,13 @@ pub spec fn tokens(text: [Char], depth: Int) -> [Token] {
 
 spec fn alone(c: Char) -> Token { Token { origin: :written, chars: [c] } }
 
+pub spec fn one_by_one(marks: [Char]) -> [Token] {
+  claim written_text(result) == marks
+  claim if without_marks(marks).size == 0 { bare_words(result).size == 0 }
+
+  marks.map(c => alone(c))
+}
+
 // A = with U+0338 on it is a decomposed ≠.
 pub spec fn begins_title(text: [Char]) -> Bool { text.first() == '=' and text.get(1) != '\u{338}' }
 
@@ -104,6 +111,9 @@ pub spec fn written_text(typed: [Token]) -> [Char] {
 }
 
 pub spec fn without_marks(chars: [Char]) -> [Char] { chars.filter(c => not is_mark(c)) }
+
+// A word needs more than marks, but a number such as 16 is one.
+pub spec fn is_word(spelling: Str) -> Bool { without_marks(chars_of(spelling)).size > 0 }
 
 // The words, with the written ones' marks left out, since those may join a neighbor.
 pub spec fn bare_words(typed: [Token]) -> [Token] { typed.flat_map(token => bare(token)) }
