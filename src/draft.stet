@@ -3,8 +3,8 @@
 import ./dashes { part_at_dashes }
 import ./lone_marks { Leaning, part_marks }
 import ./typed_words {
-  Token, bare_words, chars_of, is_word, one_by_one, parted, text_ends_at, token_of, typed_tokens,
-  without_marks, written_text,
+  Token, are_whole, bare_words, chars_of, is_word, one_by_one, parted, text_ends_at, token_of,
+  typed_tokens, without_marks, written_text,
 }
 import ./words { Typed, is_mark }
 
@@ -23,7 +23,9 @@ pub type Draft {
 
 // The words that are done and the marks that wait have all that was typed, parted in the same way.
 pub spec fn accounts_for(done: [Token], waiting: [Char], typed: [Token]) -> Bool {
-  written_text(done) + waiting == written_text(typed) and bare_words(done) == bare_words(typed)
+  written_text(done) + waiting == written_text(typed)
+    and bare_words(done) == bare_words(typed)
+    and are_whole(done, typed)
 }
 
 pub spec fn are_marks(text: Str) -> Bool { without_marks(chars_of(text)).size == 0 }
@@ -80,12 +82,20 @@ fn Draft.add_word(edit self, take word: Typed, holder: Size) {
     @words == old @words + [Typed { origin: :written, spelling: old @waiting + old word.spelling }]
   }
 
-  @given = proof_only(@given + [token_of(word)])
+  spec typed = token_of(word)
+  @given = proof_only(@given + [typed])
   if word.origin == :written {
+    proof typed_words.whole_with_marks_before(typed, chars_of(@waiting))
     word.spelling = replace(edit @waiting, "") + word.spelling
     @last_written = @words.size
   }
 
+  proof typed_words.whole_lists_join(
+    @ended + typed_tokens(@words),
+    old @given,
+    [token_of(word)],
+    [typed],
+  )
   @words.push(word)
   @holders.push(holder)
 }
@@ -98,6 +108,13 @@ fn Draft.add_marks(edit self, marks: Str, leans: Leaning) {
   if @last_written is some(last) and @waiting.is_empty() {
     (closing, opening) = part_marks(marks, leans)
     attach(edit @words, last, closing)
+    proof typed_words.whole_still(
+      @ended,
+      typed_tokens(old @words),
+      typed_tokens(@words),
+      old @given,
+      [Token { origin: :written, chars: chars_of(marks) }],
+    )
     @waiting = opening
   } else {
     @waiting += marks
@@ -121,6 +138,7 @@ pub fn Draft.end_sentence(edit self, marks: Str, leans: Leaning) -> (List<Typed>
   spec given = @given + one_by_one(chars_of(marks))
   prove written_text(after) + chars_of(@waiting)
     == written_text(before) + chars_of(old @waiting) + chars_of(marks)
+  proof typed_words.whole_still(@ended, before, after, @given, one_by_one(chars_of(marks)))
   prove accounts_for(@ended + after, chars_of(@waiting), given)
   @given = proof_only(given)
   @ended = proof_only(@ended + after)
@@ -133,8 +151,10 @@ fn attach(edit typed: List<Typed>, last: Size, marks: Str) {
   claim typed.size == old typed.size and is_last_written(typed, last) and are_words(typed)
   claim written_text(typed_tokens(typed)) == written_text(typed_tokens(old typed)) + chars_of(marks)
   claim bare_words(typed_tokens(typed)) == bare_words(typed_tokens(old typed))
+  claim are_whole(typed_tokens(typed), typed_tokens(old typed))
 
   spec before = typed_tokens(typed)
+  proof typed_words.whole_with_marks_after(before, last, chars_of(marks))
   typed[last].spelling += marks
   spec after = typed_tokens(typed)
   prove after[..last] == before[..last] and after[last + 1..] == before[last + 1..]

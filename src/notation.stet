@@ -6,8 +6,8 @@ import ./labels { Label }
 import ./line_ends { is_line_end }
 import ./lone_marks { leaning }
 import ./typed_words {
-  Token, after_label, after_line, after_word, bare_words, begins_title, chars_of, is_word,
-  one_by_one, parted, tokens, tokens_of_file, written_text,
+  Token, after_label, after_line, after_word, are_whole, bare_words, begins_title, chars_of,
+  is_word, one_by_one, parted, tokens, tokens_of_file, written_text,
 }
 import ./words { Typed, Word, is_mark }
 
@@ -55,6 +55,9 @@ pub fn parse(text: Str) -> List<Sentence> {
   claim if succeeds {
     bare_words(all_words(result)) == bare_words(tokens_of_file(chars_of(text)))
   }
+
+  // A written word stays whole, so no accent is parted from its letter.
+  claim if succeeds { are_whole(all_words(result), tokens_of_file(chars_of(text))) }
 
   var input = scan.new(text), sentences = List<Sentence>(), draft = Draft.new()
   loop {

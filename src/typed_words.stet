@@ -1,5 +1,7 @@
 // Which words a file has, by README.md's table of the markup. Only claims use this, and it shares
 // nothing with the reader but what a letter and a mark are.
+part typed_lemmas
+
 import ./words { Origin, Typed, is_letter, is_mark }
 
 // A word as it stands in the file, or a run of marks that stands alone.
@@ -43,7 +45,9 @@ spec fn alone(c: Char) -> Token { Token { origin: :written, chars: [c] } }
 
 pub spec fn one_by_one(marks: [Char]) -> [Token] {
   claim written_text(result) == marks
-  claim if without_marks(marks).size == 0 { bare_words(result).size == 0 }
+  claim if without_marks(marks).size == 0 {
+    bare_words(result).size == 0 and written_words(result).size == 0
+  }
 
   marks.map(c => alone(c))
 }
@@ -124,18 +128,19 @@ pub spec fn bare(token: Token) -> [Token] {
   [Token { origin: :written, chars: without_marks(token.chars) }]
 }
 
-pub proof fn text_ends_at(typed: [Token], last: Int) {
-  require 0 <= last < typed.size and typed[last].origin == :written
-  require every later in last + 1..typed.size { typed[later].origin == :supplied }
-  claim written_text(typed) == written_text(typed[..last]) + typed[last].chars
-
-  if last + 1 < typed.size { text_ends_at(typed[..typed.size - 1], last) }
+// Each written word that was typed is found in one piece in its own place, with its accents and
+// punctuation. Marks that stood alone may have joined it at either end.
+pub spec fn are_whole(found: [Token], typed: [Token]) -> Bool {
+  written_words(found).size == written_words(typed).size
+    and every at, word in written_words(typed) {
+      stands_in(word.chars, written_words(found)[at].chars)
+    }
 }
 
-pub proof fn is_whole_without_dashes(origin: Origin, word: [Char], at: Int) {
-  require 0 <= at <= word.size and every c in word { c is not '—' | '–' }
-  decreases word.size - at
-  claim parted(origin, word, 0, at) == [Token { origin, chars: word }]
+spec fn written_words(typed: [Token]) -> [Token] {
+  typed.filter(token => token.origin == :written and without_marks(token.chars).size > 0)
+}
 
-  if at < word.size { is_whole_without_dashes(origin, word, at + 1) }
+spec fn stands_in(piece: [Char], word: [Char]) -> Bool {
+  any start in 0..=word.size - piece.size { word[start..start + piece.size] == piece }
 }
