@@ -13,9 +13,10 @@ pub type Draft {
   pub readonly holders: List<Size> = [],  // the innermost bracket around each of those
   pub readonly last_written: Size? = none,
   pub readonly waiting: Text = "",  // the marks that belong to the next written word
-  // all that it's been handed, as typed
+
+  // For the proofs: all that it's been given, as typed, and the words of the earlier sentences.
   pub readonly given: ProofOnly<List<Token>> = proof_only([]),
-  pub readonly ended: ProofOnly<List<Token>> = proof_only([]),  // the words of earlier sentences
+  pub readonly ended: ProofOnly<List<Token>> = proof_only([]),
 }
   claim accounts_for(@ended + typed_tokens(@words), chars_of(@waiting), @given)
   claim @holders.size == @words.size and are_words(@words) and are_marks(@waiting)

@@ -1,4 +1,6 @@
 // Reads a file of bracketed sentences. Nothing here recurses, so brackets may nest to any depth.
+part layout, reading_words
+
 import scan
 import unicode
 import ./draft { Draft, are_marks }
@@ -39,11 +41,6 @@ pub spec fn are_nested(brackets: [Bracket]) -> Bool {
   }
 }
 
-const outside_any_sentence = "this stands outside any sentence's brackets"
-
-const comment_needs_space =
-  "a # needs a space before it to begin a comment. For a written one, type \\#"
-
 // Fails with a scan.ParseError at the first mistake.
 pub fn parse(text: Str) -> List<Sentence> {
   // No letter or mark of the written text is lost, doubled or moved.
@@ -64,22 +61,8 @@ pub fn parse(text: Str) -> List<Sentence> {
     invariant draft.given + tokens(ahead(input), 0) == tokens_of_file(chars_of(text))
     invariant draft.ended == all_words(sentences) and is_between_sentences(draft, input)
 
-    last_end = input.offset()
-    skip_gap(edit input)
+    title = read_heading(edit input, is_first: sentences.is_empty())
     if input.is_at_end() { return sentences }
-
-    // Otherwise a reference that follows its sentence would head the next one.
-    if is_at_title(input)
-        and not sentences.is_empty()
-        and not input.text_since(last_end).chars.any(c => is_line_end(c)) {
-      fail input.error("a title needs a line of its own")
-    }
-
-    title = if is_at_title(input) { some(read_title(edit input)) } else { none }
-    skip_gap(edit input)
-    if input.is_at_end() or is_at_title(input) {
-      fail input.error("expected a sentence after the title")
-    }
 
     sentences.push(read_sentence(edit input, edit draft, title))
   }
@@ -98,124 +81,6 @@ spec fn all_words(sentences: [Sentence]) -> [Token] {
 // Marks wait between two sentences only if they touch the second.
 spec fn is_between_sentences(draft: Draft, input: scan.Scanner) -> Bool {
   draft.words.size == 0 and (draft.waiting.is_empty() or ahead(input).first() == '[')
-}
-
-// Skips what may stand between sentences. Files that were joined may each begin with a byte order
-// mark.
-fn skip_gap(edit input: scan.Scanner) {
-  claim tokens(ahead(input), 0) == tokens(ahead(old input), 0)
-  claim if ahead(input).first() is some(c) { not c.is_space() and c != '#' }
-  claim if ahead(old input).first() == '[' { ahead(input) == ahead(old input) }
-
-  loop {
-    invariant tokens(ahead(input), 0) == tokens(ahead(old input), 0)
-    invariant if ahead(old input).first() == '[' { ahead(input) == ahead(old input) }
-
-    skip_blanks(edit input)
-    if input.peek() != '\u{feff}' { return }
-
-    _ = input.next()
-  }
-}
-
-// Skips spaces and comments.
-fn skip_blanks(edit input: scan.Scanner) {
-  claim every depth: Size {
-    tokens(ahead(input), depth) == tokens(ahead(old input), depth)
-  }
-
-  claim if ahead(input).first() is some(c) { not c.is_space() and c != '#' }
-  claim if ahead(old input).first() == '[' { ahead(input) == ahead(old input) }
-
-  while input.peek() is some(c) and (c.is_space() or c == '#') {
-    invariant every depth: Size {
-      tokens(ahead(input), depth) == tokens(ahead(old input), depth)
-    }
-
-    invariant if ahead(old input).first() == '[' { ahead(input) == ahead(old input) }
-
-    _ = input.next()
-    if c == '#' { skip_comment(edit input) }
-  }
-}
-
-fn skip_comment(edit input: scan.Scanner) {
-  claim ahead(input) == after_line(ahead(old input))
-
-  while input.peek() is some(c) and not is_line_end(c) {
-    invariant after_line(ahead(input)) == after_line(ahead(old input))
-
-    _ = input.next()
-  }
-}
-
-fn is_control(c: Char) -> Bool { unicode.category(c) == :control and not c.is_space() }
-
-fn ends_token(c: Char) -> Bool { c.is_space() or c is '[' | ']' }
-
-// A = with U+0338 on it is a decomposed ≠, which is a mark like any other.
-fn is_at_title(input: scan.Scanner) -> Bool {
-  claim result == begins_title(ahead(input))
-
-  var lookahead = input
-  lookahead.next() == '=' and lookahead.peek() != '\u{338}'
-}
-
-fn read_title(edit input: scan.Scanner) -> Text {
-  proved require begins_title(ahead(input))
-  claim if succeeds { ahead(input) == after_line(ahead(old input)[1..]) }
-
-  _ = input.next()
-  var typed = ""
-  while input.peek() is some(c) and not is_line_end(c) {
-    invariant after_line(ahead(input)) == after_line(ahead(old input)[1..])
-
-    if is_control(c) { fail input.error("this is a control character") }
-    if c == '[' {
-      fail input.error("a title needs a line of its own, with no [")
-    }
-
-    _ = input.next()
-
-    // A # before a digit is part of the title, as in `Exercise #3`.
-    if c == '#' and not (input.peek() is some(next) and next.is_digit()) {
-      skip_comment(edit input)
-    } else {
-      typed.push_char(if c == '\\' { read_escaped(edit input) } else { c })
-    }
-  }
-
-  title = unicode.words(typed)
-  if title.is_empty() { fail input.error("expected a title after =") }
-
-  title.join(" ")
-}
-
-// Reads the run of marks that stands here, outside any sentence. It may be empty.
-fn read_outer_marks(edit input: scan.Scanner) -> Text {
-  claim if succeeds {
-    are_marks(result)
-      and one_by_one(chars_of(result)) + tokens(ahead(input), 0) == tokens(ahead(old input), 0)
-  }
-
-  start = input.offset()
-  var marks = ""
-  while input.peek() is some(c) and not ends_token(c) and c != '#' and not is_at_title(input) {
-    invariant are_marks(marks)
-    invariant one_by_one(chars_of(marks)) + tokens(ahead(input), 0) == tokens(ahead(old input), 0)
-
-    spec unread = tokens(ahead(input), 0)
-    _ = input.next()
-    if c == '\u{feff}' { continue }
-
-    mark = if c == '\\' { read_escaped(edit input) } else { c }
-    if c == '*' or not is_mark(mark) { fail input.error_at(start, outside_any_sentence) }
-    prove unread == one_by_one([mark]) + tokens(ahead(input), 0)
-    prove one_by_one(chars_of(marks) + [mark]) == one_by_one(chars_of(marks)) + one_by_one([mark])
-    marks.push_char(mark)
-  }
-
-  marks
 }
 
 // Reads a sentence, with the marks that touch it on either side.
@@ -312,52 +177,4 @@ fn read_bracket(edit input: scan.Scanner, outer: Size?) -> Bracket {
     "expected a label with no Greek letters, as in [NP, [NP:subject, [NP@a or [@a",
   )
   Bracket { label, tag, outer, offset }
-}
-
-fn read_word(edit input: scan.Scanner) -> Typed {
-  proved require ahead(input).first() is some(c) and not ends_token(c) and c != '#'
-  proved require not begins_title(ahead(input))
-  claim if succeeds {
-    every depth: Size {
-      if depth > 0 {
-        parted(result.origin, chars_of(result.spelling), 0, 0) + tokens(ahead(input), depth)
-          == tokens(ahead(old input), depth)
-      }
-    }
-  }
-
-  origin: words.Origin = if input.eat("*") { :supplied } else { :written }
-  spec word = ahead(input)
-  var spelling = ""
-  while input.peek() is some(c) and not ends_token(c) {
-    invariant chars_of(spelling) + typed_words.spelling(ahead(input)) == typed_words.spelling(word)
-    invariant after_word(ahead(input)) == after_word(word)
-
-    // Otherwise an implied word, as in `(*ἐστίν)`, would pass for a written one.
-    if c == '*' {
-      fail input.error("a * has to begin its supplied word. For a written one, type \\*")
-    }
-
-    // Otherwise the words of a comment, as in `ἦν,# my note`, would pass for written ones.
-    if c == '#' { fail input.error(comment_needs_space) }
-
-    if is_control(c) { fail input.error("this is a control character") }
-    _ = input.next()
-    spelling.push_char(if c == '\\' { read_escaped(edit input) } else { c })
-  }
-
-  Typed { origin, spelling }
-}
-
-// Reads the character after a backslash.
-fn read_escaped(edit input: scan.Scanner) -> Char {
-  claim if succeeds {
-    [result] + ahead(input) == ahead(old input) and not is_line_end(result)
-  }
-
-  backslash = input.offset() - 1
-  match input.next() {
-    some(c) if c is '[' | ']' | '*' | '#' | '=' | '\\' => c
-    else => fail input.error_at(backslash, "a \\ has to be followed by one of [ ] * # = \\")
-  }
 }
