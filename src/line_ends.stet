@@ -19,8 +19,7 @@ pub fn unify(text: Str) -> Text {
   unified
 }
 
-pub fn is_line_end(c: Char) -> Bool {
-  c is '\n' | '\u{b}' | '\u{c}' | '\r' | '\u{85}' | '\u{2028}' | '\u{2029}'
-}
+// The range is LF, the vertical tab, the form feed and CR.
+pub fn is_line_end(c: Char) -> Bool { c is '\n'..='\r' | '\u{85}' | '\u{2028}' | '\u{2029}' }
 
 expect unify("α\r\nβ\r\r\nγ\u{2028} δ\n") == "α\nβ\n\nγ\n δ\n"
