@@ -88,9 +88,8 @@
   smaller total, then spelling, then the order in which they were typed.
 - If either of us has more than eight supplied words in a sentence, those with the same written
   dependents are paired first. If more than eight are still left, the pairing is an estimate.
-- A supplied word that only the student has counts as one more link, which doesn't agree. So a
-  misplaced one scores 3 of 4 if it's spelled as mine, and otherwise 3 of 5, as one missing and one
-  extra. Spelling can also change which words and roles are shown.
+- A supplied word that only the student has counts as one more link, which doesn't agree. Besides the
+  total, spelling can change which words and roles are shown.
 - A misplaced phrase of several supplied words is one mistake however it's spelled, and the links
   inside it still count. So do those in a phrase of other supplied words that has the same links.
 
