@@ -117,10 +117,6 @@ fn find_clause_leaders(found: Analysis) -> List<Bool> {
 
   // A node comes after all that it contains, so its members are decided by the time it's reached.
   for node, constituent in found.constituents {
-    invariant every done, counts in leads_clause {
-      if counts { may_lead_clause(found, done) }
-    }
-
     invariant every coordination, joins in joins_clauses {
       if joins {
         any inner in found.constituents { inner.conjunct_of == coordination }
@@ -135,10 +131,6 @@ fn find_clause_leaders(found: Analysis) -> List<Bool> {
   }
 
   for word, top in found.tree.tops {
-    invariant every done, counts in leads_clause {
-      if counts { may_lead_clause(found, done) }
-    }
-
     if found.constituents[top].conjunct_of is some(coordination) and joins_clauses[coordination] {
       leads_clause[word] = true
     }

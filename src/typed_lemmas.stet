@@ -22,9 +22,6 @@ pub proof fn whole_with_marks_after(typed: [Token], last: Int, marks: [Char]) {
   spec longer = Token { origin: typed[last].origin, chars: typed[last].chars + marks }
   claim are_whole(typed[..last] + [longer] + typed[last + 1..], typed)
 
-  whole_in_itself(typed[..last])
-  whole_in_itself(typed[last + 1..])
-  prove stands_in(typed[last].chars, longer.chars)
   whole_lists_join(typed[..last], typed[..last], [longer], [typed[last]])
   whole_lists_join(
     typed[..last] + [longer],
@@ -33,8 +30,6 @@ pub proof fn whole_with_marks_after(typed: [Token], last: Int, marks: [Char]) {
     typed[last + 1..],
   )
 }
-
-proof fn whole_in_itself(typed: [Token]) { claim are_whole(typed, typed) }
 
 proof fn stands_further_in(piece: [Char], word: [Char], longer: [Char]) {
   require stands_in(piece, word) and stands_in(word, longer)
@@ -61,8 +56,6 @@ pub proof fn whole_still(
   require written_words(marks).size == 0
   claim are_whole(earlier + after, typed + marks)
 
-  whole_in_itself(earlier)
-  whole_lists_join(earlier, earlier, after, before)
   spec middle = written_words(earlier + before)
   spec found = written_words(earlier + after)
   prove every at, word in written_words(typed) { stands_in(word.chars, found[at].chars) } by {
