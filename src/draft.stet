@@ -3,8 +3,8 @@
 import ./dashes { part_at_dashes }
 import ./lone_marks { Leaning, part_marks }
 import ./typed_words {
-  Token, are_whole, bare_words, chars_of, is_word, one_by_one, parted, text_ends_at, token_of,
-  typed_tokens, without_marks, written_text,
+  Token, accounts_for, are_whole, bare_words, chars_of, is_word, one_by_one, parted, takes_marks,
+  takes_word, text_ends_at, token_of, typed_tokens, without_marks, written_text,
 }
 import ./words { Typed, is_mark }
 
@@ -21,13 +21,6 @@ pub type Draft {
   claim accounts_for(@ended + typed_tokens(@words), chars_of(@waiting), @given)
   claim @holders.size == @words.size and are_words(@words) and are_marks(@waiting)
   claim if @last_written is some(last) { is_last_written(@words, last) }
-
-// The words that are done and the marks that wait have all that was typed, parted in the same way.
-pub spec fn accounts_for(done: [Token], waiting: [Char], typed: [Token]) -> Bool {
-  written_text(done) + waiting == written_text(typed)
-    and bare_words(done) == bare_words(typed)
-    and are_whole(done, typed)
-}
 
 pub spec fn are_marks(text: Str) -> Bool { without_marks(chars_of(text)).size == 0 }
 
@@ -84,19 +77,14 @@ fn Draft.add_word(edit self, take word: Typed, holder: Size) {
   }
 
   spec typed = token_of(word)
-  @given = proof_only(@given + [typed])
+  spec done = @ended + typed_tokens(@words)
   if word.origin == :written {
-    proof typed_words.whole_with_marks_before(typed, chars_of(@waiting))
     word.spelling = replace(edit @waiting, "") + word.spelling
     @last_written = @words.size
   }
 
-  proof typed_words.whole_lists_join(
-    @ended + typed_tokens(@words),
-    old @given,
-    [token_of(word)],
-    [typed],
-  )
+  proof takes_word(done, chars_of(old @waiting), @given, typed)
+  @given = proof_only(@given + [typed])
   @words.push(word)
   @holders.push(holder)
 }
@@ -105,21 +93,26 @@ fn Draft.add_marks(edit self, marks: Str, leans: Leaning) {
   proved require are_marks(marks)
   claim @given == old @given + [Token { origin: :written, chars: chars_of(marks) }]
 
-  @given = proof_only(@given + [Token { origin: :written, chars: chars_of(marks) }])
+  spec typed = [Token { origin: :written, chars: chars_of(marks) }]
+  spec before = typed_tokens(@words)
   if @last_written is some(last) and @waiting.is_empty() {
     (closing, opening) = part_marks(marks, leans)
     attach(edit @words, last, closing)
-    proof typed_words.whole_still(
-      @ended,
-      typed_tokens(old @words),
-      typed_tokens(@words),
-      old @given,
-      [Token { origin: :written, chars: chars_of(marks) }],
-    )
     @waiting = opening
   } else {
     @waiting += marks
   }
+
+  proof takes_marks(
+    @ended,
+    before,
+    typed_tokens(@words),
+    chars_of(old @waiting),
+    chars_of(@waiting),
+    @given,
+    typed,
+  )
+  @given = proof_only(@given + typed)
 }
 
 // Takes the marks that touch a sentence's last bracket, and returns its words and their holders.
@@ -136,12 +129,17 @@ pub fn Draft.end_sentence(edit self, marks: Str, leans: Leaning) -> (List<Typed>
   spec before = typed_tokens(@words)
   attach(edit @words, last, replace(edit @waiting, opening) + closing)
   spec after = typed_tokens(@words)
-  spec given = @given + one_by_one(chars_of(marks))
-  prove written_text(after) + chars_of(@waiting)
-    == written_text(before) + chars_of(old @waiting) + chars_of(marks)
-  proof typed_words.whole_still(@ended, before, after, @given, one_by_one(chars_of(marks)))
-  prove accounts_for(@ended + after, chars_of(@waiting), given)
-  @given = proof_only(given)
+  spec typed = one_by_one(chars_of(marks))
+  proof takes_marks(
+    @ended,
+    before,
+    after,
+    chars_of(old @waiting),
+    chars_of(@waiting),
+    @given,
+    typed,
+  )
+  @given = proof_only(@given + typed)
   @ended = proof_only(@ended + after)
   (replace(edit @words, []), replace(edit @holders, []))
 }

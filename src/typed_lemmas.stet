@@ -1,7 +1,48 @@
 // Facts about lists of tokens, which the reader's proofs use.
 part of typed_words
 
-pub proof fn whole_lists_join(
+// All is still accounted for when a word is typed. A written one takes on the marks that waited.
+pub proof fn takes_word(done: [Token], waited: [Char], given: [Token], word: Token) {
+  require accounts_for(done, waited, given) and without_marks(waited).size == 0
+  require word.origin == :supplied or without_marks(word.chars).size > 0
+
+  spec found = if word.origin == :written {
+    Token { origin: :written, chars: waited + word.chars }
+  } else {
+    word
+  }
+
+  claim accounts_for(
+    done + [found],
+    if word.origin == :written { [] } else { waited },
+    given + [word],
+  )
+
+  if word.origin == :written { whole_with_marks_before(word, waited) }
+  whole_lists_join(done, given, [found], [word])
+  prove bare(found) == bare(word)
+}
+
+// All is still accounted for when marks are typed, and the words or the waiting marks take them on.
+pub proof fn takes_marks(
+  ended: [Token],
+  before: [Token],
+  after: [Token],
+  waited: [Char],
+  waiting: [Char],
+  given: [Token],
+  marks: [Token],
+) {
+  require accounts_for(ended + before, waited, given)
+  require bare_words(marks).size == 0 and written_words(marks).size == 0
+  require written_text(after) + waiting == written_text(before) + waited + written_text(marks)
+  require bare_words(after) == bare_words(before) and are_whole(after, before)
+  claim accounts_for(ended + after, waiting, given + marks)
+
+  whole_still(ended, before, after, given, marks)
+}
+
+proof fn whole_lists_join(
   found: [Token],
   typed: [Token],
   more_found: [Token],
@@ -11,7 +52,7 @@ pub proof fn whole_lists_join(
   claim are_whole(found + more_found, typed + more_typed)
 }
 
-pub proof fn whole_with_marks_before(word: Token, marks: [Char]) {
+proof fn whole_with_marks_before(word: Token, marks: [Char]) {
   require word.origin == :written and without_marks(word.chars).size > 0
   claim are_whole([Token { origin: :written, chars: marks + word.chars }], [word])
 }
@@ -45,7 +86,7 @@ proof fn stands_further_in(piece: [Char], word: [Char], longer: [Char]) {
 }
 
 // Words stay whole when the later ones take on marks, and only marks are typed.
-pub proof fn whole_still(
+proof fn whole_still(
   earlier: [Token],
   before: [Token],
   after: [Token],

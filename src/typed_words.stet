@@ -128,6 +128,13 @@ pub spec fn bare(token: Token) -> [Token] {
   [Token { origin: :written, chars: without_marks(token.chars) }]
 }
 
+// The words that are done and the marks that wait have all that was typed, parted in the same way.
+pub spec fn accounts_for(done: [Token], waiting: [Char], typed: [Token]) -> Bool {
+  written_text(done) + waiting == written_text(typed)
+    and bare_words(done) == bare_words(typed)
+    and are_whole(done, typed)
+}
+
 // Each written word that was typed is found in one piece in its own place, with its accents and
 // punctuation. Marks that stood alone may have joined it at either end.
 pub spec fn are_whole(found: [Token], typed: [Token]) -> Bool {
