@@ -19,7 +19,6 @@ pub proof fn takes_word(done: [Token], waited: [Char], given: [Token], word: Tok
   )
 
   if word.origin == :written { whole_with_marks_before(word, waited) }
-  whole_lists_join(done, given, [found], [word])
   prove bare(found) == bare(word)
 }
 
