@@ -12,8 +12,9 @@ pub fn unify(text: Str) -> Text {
   while input.next() is some(c) {
     invariant unspaced(unified) + unspaced(input.rest) == unspaced(text)
 
-    if c == '\r' and input.peek() == '\n' { continue }
-    unified.push_char(if is_line_end(c) { '\n' } else { c })
+    ends_line = is_line_end(c)
+    if ends_line and c == '\r' and input.peek() == '\n' { continue }
+    unified.push_char(if ends_line { '\n' } else { c })
   }
 
   unified
